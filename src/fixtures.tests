@@ -1,0 +1,37 @@
+// A simple rig for the tests, whose pixels are worked out without the program's own geometry.
+import vectors { vec2 }
+import ./rig { Camera, PixelPair, Rig, Vector }
+
+pub const plain_camera = Camera {
+  width: 1200,
+  height: 800,
+  fx: 1000.0,
+  fy: 1000.0,
+  cx: 600.0,
+  cy: 400.0,
+}
+
+// Two parallel cameras, 20 cm apart.
+pub const plain_rig = Rig {
+  left: plain_camera,
+  right: plain_camera,
+  translation_m: [-0.2, 0.0, 0.0],
+  near_m: 0.5,
+  far_m: 1.5,
+}
+
+pub const plain_rig_json = """
+  \{
+    "left": \{"width": 1200, "height": 800, "fx": 1000, "fy": 1000, "cx": 600, "cy": 400},
+    "right": \{"width": 1200, "height": 800, "fx": 1000, "fy": 1000, "cx": 600, "cy": 400},
+    "translation_m": [-0.2, 0, 0], "near_m": 0.5, "far_m": 1.5
+  }
+  """
+
+pub fn pixels_of(point: Vector) -> PixelPair {
+  y = 400.0 + 1000.0 * point.y / point.z
+  PixelPair {
+    left: vec2(600.0 + 1000.0 * point.x / point.z, y),
+    right: vec2(600.0 + 1000.0 * (point.x - 0.2) / point.z, y),
+  }
+}

@@ -1,0 +1,62 @@
+import random
+import ./fixtures { pixels_of, plain_camera, plain_rig, plain_rig_json }
+
+const lens = Camera { ..plain_camera, k1: 0.2, k2: -0.04, k3: 0.01, p1: 0.002, p2: -0.003 }
+
+test "a disparity of 200 pixels is a meter away" {
+  pixels = PixelPair { left: vec2(700.0, 450.0), right: vec2(500.0, 450.0) }
+  found = plain_rig.triangulate(pixels) else panic("the rays meet")
+  expect (found.point - vec3(0.1, 0.05, 1.0)).length() < 1e-12
+  expect found.mismatch_px < 1e-9
+}
+
+test "rays that are parallel or meet behind the cameras give no point" {
+  right = vec2(each(700.0, 900.0), 400.0)
+  expect plain_rig.triangulate(PixelPair { left: vec2(700.0, 400.0), right }) is none
+}
+
+test "marks 20 rows apart are each about 10 pixels from the point" {
+  var pixels = pixels_of(vec3(0.1, 0.0, 1.0))
+  pixels.right.y += 20.0
+  expect plain_rig.triangulate(pixels) is some(found) and found.mismatch_px.is_near(10.0, 0.1)
+}
+
+test "distortion follows OpenCV's formula, worked by hand" {
+  pixel = lens.project(vec3(0.8, 0.6, 2.0)) else panic("it's in front")
+  expect (pixel - vec2(1017.8325, 714.436875)).length() < 1e-9
+}
+
+test "a point is found again through distorting lenses that are turned inward" (seed: u32) {
+  var rng = random.new(seed)
+  point = vec3(rng.float() - 0.4, rng.float() * 0.6 - 0.3, 1.0 + rng.float())
+  (sin, cos) = (F64.sin(0.1), F64.cos(0.1))
+  from_right =
+    vec3(cos * point.x + sin * point.z - 0.2, point.y + 0.01, cos * point.z - sin * point.x + 0.02)
+  turned = Rig {
+    ..plain_rig,
+    left: lens,
+    right: lens,
+    rotation: [0.0, 0.1, 0.0],
+    translation_m: [-0.2, 0.01, 0.02],
+  }
+
+  left = lens.project(point) else panic("it's in front")
+  right = lens.project(from_right) else panic("it's in front")
+  found = turned.triangulate(PixelPair { left, right }) else panic("the rays meet")
+  expect (found.point - point).length() < 1e-8
+  expect found.mismatch_px < 1e-6
+}
+
+test "a rig file is read" { expect parse(plain_rig_json) == plain_rig }
+
+test "an impossible or misspelled calibration is refused" {
+  (good, bad) = each(
+    (`"fx": 1000`, `"fx": 0`),
+    (`"width": 1200`, `"width": 0`),
+    (`"cx": 600`, `"cx": 1e999`),
+    (`"cx": 600`, `"cx": 600, "kl": 0.1`),
+    ("-0.2", "0"),
+    (`"far_m": 1.5`, `"far_m": 0.5`),
+  )
+  expect parse(plain_rig_json.replace(good, bad)) fails json.Error { .. }
+}
