@@ -1,6 +1,7 @@
 // A simple rig for the tests, whose pixels are worked out without the program's own geometry.
-import vectors { vec2 }
+import vectors { vec2, vec3 }
 import ./rig { Camera, PixelPair, Rig, Vector }
+import ./sightings { Sighting }
 
 pub const plain_camera = Camera {
   width: 1200,
@@ -34,4 +35,13 @@ pub fn pixels_of(point: Vector) -> PixelPair {
     left: vec2(600.0 + 1000.0 * point.x / point.z, y),
     right: vec2(600.0 + 1000.0 * (point.x - 0.2) / point.z, y),
   }
+}
+
+pub fn sighting_of(nose: Vector, tail: Vector, track: Str = "a", frame: Int = 1) -> Sighting {
+  Sighting { track, frame, nose: pixels_of(nose), tail: pixels_of(tail), mid: none }
+}
+
+// A level fish a meter from the cameras, with its middle at `x`.
+pub fn side_on(length_m: F64, track: Str = "a", frame: Int = 1, x: F64 = 0.1) -> Sighting {
+  sighting_of(vec3(x + length_m / 2.0, 0.0, 1.0), vec3(x - length_m / 2.0, 0.0, 1.0), track, frame)
 }

@@ -1,0 +1,69 @@
+// Turns one sighting into the pose of a fish, or says why it can't be trusted for a length.
+import ./rig { PixelPair, Positive, Rig, Vector }
+import ./sightings { Sighting }
+
+pub table Rejection | description: Str {
+  out_of_frame      | "not wholly in both frames"
+  mismatched        | "the cameras disagree"
+  out_of_range      | "too near or too far"
+  angled            | "badly angled"
+  bent              | "bent"
+}
+
+pub type Degrees = F64 where 0.0 <= it <= 90.0, "must be from 0 to 90"
+pub type Percent = Int where 0 <= it <= 100
+
+pub data Tolerances {
+  mismatch_px: Positive = 5.0,
+  angle_degrees: Degrees = 30.0,
+  // How far the mid-body point may be from the line between nose and tail, in percent of the
+  // length. An arc that bulges by 8% measures about 1.7% short.
+  bend_percent: Percent = 8,
+}
+
+pub data Pose { nose: Vector, tail: Vector, mid: Vector? }
+
+pub fn Pose.length_m(self) -> F64 { (@nose - @tail).length() }
+
+// The angle between the fish and the left camera's image plane: 0 is side-on, and 90 is head-on.
+fn Pose.angle_degrees(self) -> F64 {
+  body = @nose - @tail
+  body.z.abs().atan2(body.xy().length()).to_degrees()
+}
+
+fn Pose.bend_percent(self) -> F64? {
+  body = @nose - @tail
+  100.0 * ((try @mid) - @tail).cross(body).length() / body.length_squared()
+}
+
+fn locate(rig: Rig, marked: PixelPair?, tolerances: Tolerances) -> Vector {
+  pixels = marked else fail Rejection.out_of_frame
+  if not (rig.left.has_in_frame(pixels.left) and rig.right.has_in_frame(pixels.right)) {
+    fail Rejection.out_of_frame
+  }
+
+  found = rig.triangulate(pixels) else fail Rejection.mismatched
+  if not (found.mismatch_px <= tolerances.mismatch_px) { fail Rejection.mismatched }
+  found.point
+}
+
+// Fails with the first Rejection that applies. Each test is written so that a NaN fails it.
+pub fn pose(rig: Rig, sighting: Sighting, tolerances: Tolerances) -> Pose {
+  found = Pose {
+    nose: locate(rig, sighting.nose, tolerances),
+    tail: locate(rig, sighting.tail, tolerances),
+    mid: sighting.mid.map(pixels => locate(rig, pixels, tolerances)),
+  }
+
+  if not (found.length_m() > 0.0) { fail Rejection.mismatched }
+  if not [found.nose, found.tail].all(end => rig.near_m <= end.z <= rig.far_m) {
+    fail Rejection.out_of_range
+  }
+
+  if not (found.angle_degrees() <= tolerances.angle_degrees) { fail Rejection.angled }
+  if found.bend_percent() is some(bend) and not (bend <= F64(tolerances.bend_percent)) {
+    fail Rejection.bent
+  }
+
+  found
+}
