@@ -19,6 +19,8 @@ pub data Tolerances {
   // How far the mid-body point may be from the line between nose and tail, in percent of the
   // length. An arc that bulges by 8% measures about 1.7% short.
   bend_percent: Percent = 8,
+  // How much shorter than the rest of its track a sighting may be.
+  shortfall_percent: Percent = 5,
 }
 
 pub data Pose { nose: Vector, tail: Vector, mid: Vector? }

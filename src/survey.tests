@@ -1,0 +1,71 @@
+import vectors { vec3 }
+import ./fixtures { pixels_of, plain_rig, side_on, sighting_of }
+
+fn survey_of(seen: [Sighting]) -> Survey { Survey(plain_rig, seen, Tolerances {}) }
+
+fn one_track(lengths_m: [F64]) -> Survey {
+  survey_of(List.filled_by(lengths_m.size, frame => side_on(lengths_m[frame], "a", frame)))
+}
+
+test "a track's length is the median of its frames, which one long mark doesn't spoil" {
+  found = one_track([0.60, 0.90, 0.61])
+  expect found.fish is [fish] and fish.length_m.is_near(0.61, 1e-9) and fish.frames == 3
+}
+
+test "a frame that's over 5% shorter than its track is bent" {
+  expect one_track([0.571, 0.6]).rejections == []
+  found = one_track([0.569, 0.6])
+  expect found.rejections == [:bent]
+  expect found.fish[0].length_m.is_near(0.6, 1e-9)
+}
+
+test "a bend can be seen with a second frame or a mid-body point" {
+  expect not one_track([0.6]).fish[0].is_bend_checked
+  expect one_track([0.6, 0.6]).fish[0].is_bend_checked
+  with_mid = Sighting { ..side_on(0.6), mid: pixels_of(vec3(0.1, 0.0, 1.0)) }
+  expect survey_of([with_mid]).fish[0].is_bend_checked
+}
+
+test "travel follows the frames, and not the order of the rows" {
+  fish = survey_of([
+    side_on(0.5, "a", 2, 0.1),
+    side_on(0.5, "a", 3, 0.2),
+    side_on(0.5, "a", 1, 0.0),
+  ]).fish[0]
+  expect fish.travel_m.is_near(0.3, 1e-9)
+  expect (fish.heading - vec3(1.0, 0.0, 0.0)).length() < 1e-9
+}
+
+table Salmon | length_m: F64 {
+  small      | 0.5
+  medium     | 0.6
+  large      | 0.7
+}
+
+type Look = straight | head_on | cut_off
+
+test "each fish that's seen well counts once, however its rows are mixed" (
+  rows: List<(Salmon, Look)>,
+) {
+  var seen = List<Sighting>()
+  for frame, (salmon, look) in rows {
+    seen.push(match look {
+      :straight => side_on(salmon.length_m, salmon.name, frame)
+      :head_on => sighting_of(vec3(0.1, 0.0, 0.6), vec3(0.2, 0.0, 1.4), salmon.name, frame)
+      :cut_off => side_on(salmon.length_m, salmon.name, frame, 0.5)
+    })
+  }
+
+  found = survey_of(seen)
+  for salmon in Salmon.all {
+    frames = rows.count(row => row == (salmon, :straight))
+    counted = found.fish.filter(fish => fish.track == salmon.name)
+    expect counted.size == min(frames, 1)
+    expect counted.all(
+      fish => fish.frames == frames and fish.length_m.is_near(salmon.length_m, 1e-9)
+    )
+  }
+
+  expect found.rejections.count(reason => reason is :angled) == rows.count(row => row.1 is :head_on)
+  expect found.rejections.size == rows.count(row => row.1 is not :straight)
+}
