@@ -1,0 +1,89 @@
+// The power curve, weight = a * length^b, fitted to hand-weighed fish by least squares on
+// logarithms.
+import csv
+import math
+import ./confidence
+import ./rig { Positive }
+
+pub data Sample { length_cm: Positive, weight_kg: Positive }
+
+Sample is csv.Csv
+
+pub table FitProblem | message: LogLine {
+  too_few_samples    | "at least 3 hand-weighed fish are needed"
+  one_length         | "the hand-weighed fish are all the same length"
+  not_rising         | "the hand-weighed fish don't get heavier as they get longer"
+}
+
+pub FitProblem is Shown {
+  fn text(self) -> LogLine { @message }
+}
+
+// The line is held by its center, where the errors in its level and its slope are independent.
+pub data Curve {
+  center_log_m: F64,
+  center_log_kg: F64,
+  exponent: F64,
+  scatter: F64,          // the standard deviation of log weight among fish of one length
+  level_margin: F64,     // the 95% margin of `center_log_kg`
+  exponent_margin: F64,  // the 95% margin of `exponent`
+  sample_count: Size,
+  shortest_m: F64,
+  longest_m: F64,
+}
+
+pub fn parse(text: Str) -> Curve {
+  fit(csv.decode<Sample>(text, ',', csv.RecordOptions { trim_cells: true }))
+}
+
+pub fn fit(samples: [Sample]) -> Curve {
+  // Two fish would give a curve, but no measure of how wrong it might be.
+  if samples.size < 3 { fail FitProblem.too_few_samples }
+  by_length = samples.sorted_by(sample => sample.length_cm)
+  shortest_m = by_length[0].length_cm / 100.0
+  longest_m = by_length[samples.size - 1].length_cm / 100.0
+  if millimeters(shortest_m) == millimeters(longest_m) { fail FitProblem.one_length }
+
+  (center_log_m, xs) = centered(by_length.map(sample => (sample.length_cm / 100.0).ln()))
+  (center_log_kg, ys) = centered(by_length.map(sample => sample.weight_kg.ln()))
+  exponent = math.dot(xs, ys) / math.dot(xs, xs)
+  if ys.all(y => y == ys[0]) or not (exponent > 0.0) { fail FitProblem.not_rising }
+
+  squared_error = math.sum_of_pairs(xs, ys, (x, y) => (y - exponent * x).powi(2))
+  scatter = (squared_error / F64(samples.size - 2)).sqrt()
+  margin = confidence.student_t(samples.size - 2) * scatter
+  Curve {
+    center_log_m,
+    center_log_kg,
+    exponent,
+    scatter,
+    level_margin: margin / F64(samples.size).sqrt(),
+    exponent_margin: margin / math.dot(xs, xs).sqrt(),
+    sample_count: samples.size,
+    shortest_m,
+    longest_m,
+  }
+}
+
+// Returns the mean, and each value's difference from it.
+fn centered(values: [F64]) -> (F64, List<F64>) {
+  mean = math.sum(values) / F64(values.size)
+  (mean, values.map(value => value - mean))
+}
+
+fn millimeters(length_m: F64) -> F64 { (length_m * 1000.0).round() }
+
+// Whether a length is in the hand-weighed range, to the millimeter that lengths are printed in.
+pub fn Curve.covers(self, length_m: F64) -> Bool {
+  millimeters(@shortest_m) <= millimeters(length_m) <= millimeters(@longest_m)
+}
+
+// The logarithm of the median weight of fish of this length.
+pub fn Curve.log_kg(self, length_m: F64) -> F64 {
+  @center_log_kg + @exponent * (length_m.ln() - @center_log_m)
+}
+
+// Weights at one length are lognormal, so their mean is above the fitted median.
+pub fn Curve.mean_kg(self, length_m: F64) -> F64 {
+  (@log_kg(length_m) + @scatter * @scatter / 2.0).exp()
+}

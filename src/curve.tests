@@ -1,0 +1,36 @@
+fn fitted(rows: Str) -> Curve { parse("length_cm,weight_kg\n{rows.replace(" ", "\n")}") }
+
+test "an exact cube law is recovered, with no margin" {
+  curve = fitted("100,10 50,1.25 80,5.12")
+  expect curve.exponent.is_near(3.0, 1e-12)
+  expect curve.mean_kg(0.6).is_near(2.16, 1e-12)
+  expect curve.level_margin < 1e-12 and curve.exponent_margin < 1e-12
+}
+
+test "scattered weights give the fit that Python's statistics.linear_regression does" {
+  curve = fitted("50,1.4 60,2.7 70,3.9 80,6.3")
+  expect curve.exponent.is_near(3.123493, 1e-6)
+  expect curve.scatter.is_near(0.060307, 1e-6)
+  expect curve.level_margin.is_near(0.129741, 1e-6)
+  expect curve.exponent_margin.is_near(0.740088, 1e-6)
+  expect curve.mean_kg(0.65).is_near(3.260885, 1e-6)
+}
+
+test "the range includes the shortest and the longest hand-weighed fish" {
+  curve = fitted("80,5.12 100,10 50,1.25")
+  expect curve.covers(each(0.4996, 0.5, 0.75, 1.0, 1.0004))
+  expect not curve.covers(each(0.499, 1.001, F64.nan()))
+}
+
+test "samples that can't give a curve are refused" {
+  expect fitted(each("", "50,1 60,2")) fails FitProblem.too_few_samples
+  expect fitted("50,1 50,2 50,3") fails FitProblem.one_length
+  expect fitted(each("50,3 60,2 70,1", "50,2.3 60,2.3 70,2.3")) fails FitProblem.not_rising
+}
+
+test "an impossible sample is refused with its line" {
+  expect fitted("50,1 60,2 {each("0,3", "70,-3", "70,inf", "70,")}") fails csv.RecordError {
+    line: 4,
+    ..,
+  }
+}
