@@ -72,18 +72,19 @@ fn Camera.project(self, point: Vector) -> Pixel? {
 }
 
 // Returns the direction in which a pixel looks, in this camera's own axes and with z = 1.
-// Distortion has no inverse in closed form, so this iterates. If that doesn't settle, the error
-// shows up in `triangulate` as a mismatch.
-pub fn Camera.ray(self, pixel: Pixel) -> Vector {
+// Distortion has no inverse in closed form, so this iterates. It returns none if that doesn't
+// settle, as in the corners of a wide lens, where the calibration's polynomial folds back.
+pub fn Camera.ray(self, pixel: Pixel) -> Vector? {
   seen = vec2((pixel.x - @cx) / @fx, (pixel.y - @cy) / @fy)
   var ideal = copy seen
   for _ in 0..100 {
     (scale, shift) = @distortion(ideal)
+    if not (scale > 0.0) { return none }
     previous = replace(edit ideal, (seen - shift) / scale)
-    if (ideal - previous).max_abs_component() < 1e-10 { break }
+    if (ideal - previous).max_abs_component() < 1e-10 { return Vec3.of(ideal, 1.0) }
   }
 
-  Vec3.of(ideal, 1.0)
+  none
 }
 
 fn to_vector(parts: [Finite; 3]) -> Vector { vec3<F64>(parts[0], parts[1], parts[2]) }
@@ -105,8 +106,8 @@ pub fn Rig.right_position(self) -> Vector {
 // Finds the point midway between the two lines of sight, where they pass closest. Returns none if
 // they're parallel, or meet behind a camera.
 pub fn Rig.triangulate(self, pixels: PixelPair) -> Triangulated? {
-  left_ray = @left.ray(pixels.left)
-  right_ray = @direction_from_right(@right.ray(pixels.right))
+  left_ray = try @left.ray(pixels.left)
+  right_ray = @direction_from_right(try @right.ray(pixels.right))
   baseline = @right_position()
   normal = left_ray.cross(right_ray)
   on_left = left_ray * (baseline.cross(right_ray).dot(normal) / normal.length_squared())

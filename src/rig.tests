@@ -60,3 +60,9 @@ test "an impossible or misspelled calibration is refused" {
   )
   expect parse(plain_rig_json.replace(good, bad)) fails json.Error { .. }
 }
+
+test "a pixel that the lens model can't reach has no ray" {
+  wide = Camera { ..plain_camera, k1: -0.5 }
+  expect wide.ray(vec2(0.0, 0.0)) is none
+  expect wide.ray(vec2(200.0, 400.0)) is not none
+}

@@ -1,0 +1,66 @@
+import vectors { vec3 }
+import ./fixtures { plain_camera, plain_rig }
+import ./rig { Camera, Vector }
+
+fn fish(travel_m: F64, heading: Vector = vec3(1.0, 0.0, 0.0)) -> Fish {
+  Fish { track: "a", length_m: 0.6, frames: 1, heading, travel_m, is_bend_checked: true }
+}
+
+// Adds up over the distances z, at each of which the plain rig sees 1.2 z - 0.2 by 0.8 z meters.
+fn over_distances(f: fn(F64, F64) -> F64) -> F64 {
+  distances = List.filled_by(1000, step => 0.5005 + F64(step) / 1000.0)
+  math.sum_of(distances, z => f(1.2 * z - 0.2, 0.8 * z))
+}
+
+test "in stills, the chance is the share of the view in which the fish fits" {
+  level = Visibility(plain_rig, [fish(0.0)])
+  diving = Visibility(plain_rig, [fish(0.0, vec3(0.0, 1.0, 0.0))])
+  volume = over_distances((width, height) => width * height)
+  for length in [0.0, 0.3, 0.6, 0.9, 1.2, 2.0] {
+    level_room = over_distances((width, height) => max(width - length, 0.0) * height)
+    diving_room = over_distances((width, height) => width * max(height - length, 0.0))
+    expect level.chance(length).is_near(level_room / volume, 0.005)
+    expect diving.chance(length).is_near(diving_room / volume, 0.005)
+  }
+}
+
+fn opening(length: F64) -> F64 {
+  over_distances((width, height) => if width > length { height } else { 0.0 })
+}
+
+test "a fish that swims right across is only missed where the view is narrower than it" {
+  video = Visibility(plain_rig, [fish(1.0)])
+  for length in [0.3, 0.9, 1.2] {
+    expect (video.chance(length) / video.chance(0.6)).is_near(opening(length) / opening(0.6), 0.01)
+  }
+}
+
+type Tenths = Int where -10 <= it <= 10
+
+test "a longer fish never counts for less" (
+  distortion: Tenths,
+  turn: Tenths,
+  yaw: Tenths,
+  travel: Tenths,
+) {
+  camera = Camera { ..plain_camera, k1: F64(distortion) / 10.0 }
+  cameras = Rig { ..plain_rig, left: camera, right: camera, rotation: [0.0, F64(turn) / 10.0, 0.0] }
+  heading = vec3(F64(yaw).cos(), 0.0, F64(yaw).sin())
+  visibility = Visibility(cameras, [fish(F64(travel.abs()) / 10.0, heading)])
+  for cm in 1..250 {
+    shorter = visibility.weighting(F64(cm) / 100.0)
+    expect 0.0 < shorter <= visibility.weighting(F64(cm + 1) / 100.0) <= 100.0
+  }
+}
+
+test "a lens whose model folds back at the edges still gets a correction" {
+  wide = Camera { ..plain_camera, k1: -0.5 }
+  visibility = Visibility(Rig { ..plain_rig, left: wide, right: wide }, [fish(0.0)])
+  expect 0.5 < visibility.chance(0.6) < 0.65
+}
+
+test "a fish that hardly ever fits can't be corrected for" {
+  stills = Visibility(plain_rig, [fish(0.0)])
+  expect stills.can_correct(1.3)
+  expect not stills.can_correct(1.55)
+}
