@@ -1,5 +1,6 @@
 // A simple rig for the tests, whose pixels are worked out without the program's own geometry.
 import vectors { vec2, vec3 }
+import ./curve { Sample }
 import ./rig { Camera, PixelPair, Rig, Vector }
 import ./sightings { Sighting }
 
@@ -44,4 +45,13 @@ pub fn sighting_of(nose: Vector, tail: Vector, track: Str = "a", frame: Int = 1)
 // A level fish a meter from the cameras, with its middle at `x`.
 pub fn side_on(length_m: F64, track: Str = "a", frame: Int = 1, x: F64 = 0.1) -> Sighting {
   sighting_of(vec3(x + length_m / 2.0, 0.0, 1.0), vec3(x - length_m / 2.0, 0.0, 1.0), track, frame)
+}
+
+// Exactly 10 kg times the cube of the length in meters, hand-weighed from 50 to 80 cm.
+pub const cube_law = curve.fit([
+  Sample { length_cm: 50.0, weight_kg: 1.25 },
+  Sample { length_cm: 60.0, weight_kg: 2.16 },
+  Sample { length_cm: 80.0, weight_kg: 5.12 },
+]) catch _ {
+  panic("these fit")
 }

@@ -10,6 +10,7 @@ pub type Pixel = Vec2<F64>
 pub type Vector = Vec3<F64>
 pub type Finite = F64 where it.is_finite(), "must be a finite number"
 pub type Positive = F64 where it > 0.0 and it.is_finite(), "must be above 0"
+pub type ScaleError = F64 where 0.0 <= it <= 100.0, "must be from 0 to 100"
 pub type PixelCount = Int where it >= 1
 
 // A pinhole camera, with radial (k) and tangential (p) lens distortion.
@@ -36,6 +37,8 @@ pub data Rig {
   // The distances ahead of the left camera between which fish are reliably spotted.
   near_m: Positive,
   far_m: Positive,
+  // The calibration's 95% margin: by how much it may stretch or shrink every length alike.
+  scale_error_percent: ScaleError = 0.0,
 }
   where near_m < far_m, "near_m must be less than far_m",
     translation_m.any(part => part != 0.0), "the two cameras can't be in the same place"
