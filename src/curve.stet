@@ -87,3 +87,13 @@ pub fn Curve.log_kg(self, length_m: F64) -> F64 {
 pub fn Curve.mean_kg(self, length_m: F64) -> F64 {
   (@log_kg(length_m) + @scatter * @scatter / 2.0).exp()
 }
+
+// The share of the fish of this length that weigh less than `kg`.
+pub fn Curve.share_lighter_than(self, kg: F64, length_m: F64) -> F64 {
+  excess = @log_kg(length_m) - kg.ln()
+  if @scatter == 0.0 {
+    return if excess < 0.0 { 1.0 } else { 0.0 }
+  }
+
+  (excess / (@scatter * F64.sqrt(2.0))).erfc() / 2.0
+}
