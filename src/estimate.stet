@@ -1,0 +1,106 @@
+// Decides whether a survey is good enough to give a biomass, and gives it if so.
+import ./classes { Boundaries, Kilograms, SizeClass, Stock }
+import ./curve { Curve }
+import ./measure { Percent }
+import ./population { Margins, Population }
+import ./rig { Rig }
+import ./survey { Survey }
+
+// One fish has no spread, and so no interval.
+pub type MinFish = Int where it >= 2
+
+pub data Standards {
+  min_fish: MinFish = 100,
+  max_outside_percent: Percent = 10,
+  // A few giants, or bad marks that look like giants, can carry much of the biomass by themselves.
+  max_extrapolated_percent: Percent = 25,
+}
+
+pub type Withheld =
+  | too_few_fish
+  | too_many_outside
+  | too_much_extrapolated(percent: F64)
+  | out_of_scale  // The figures are too large to hold.
+
+// A weight, and its 95% interval.
+pub data Figure { low: Kilograms, best: Kilograms, high: Kilograms }
+
+// Only this module can make one, so there's no biomass that hasn't met the standards.
+pub type Estimate {
+  pub readonly stock: Stock,
+  pub readonly mean: Figure,
+  pub readonly biomass: Figure,
+  pub readonly classes: List<SizeClass>,
+  pub readonly margins: Margins,
+  pub readonly uncorrected_mean_kg: F64,
+}
+  claim @classes.sum(class => class.count) == @stock
+  claim every class in @classes { 0 <= class.fewest <= class.count <= class.most <= @stock }
+  claim @biomass.best.units == @mean.best.units * @stock
+  claim 0 <= @mean.low <= @mean.best <= @mean.high
+  claim 0 <= @biomass.low <= @biomass.best <= @biomass.high
+
+spec fn is_hand_weighed(curve: Curve, length_m: F64) -> Bool {
+  (curve.shortest_m * 1000.0).round()
+    <= (length_m * 1000.0).round()
+    <= (curve.longest_m * 1000.0).round()
+}
+
+pub fn count_outside(survey: Survey, curve: Curve) -> Int {
+  claim result == survey.fish.count(fish => not is_hand_weighed(curve, fish.length_m))
+
+  survey.fish.count(fish => not curve.covers(fish.length_m))
+}
+
+pub fn Estimate.new(
+  rig: Rig,
+  survey: Survey,
+  curve: Curve,
+  stock: Stock,
+  boundaries: Boundaries,
+  standards: Standards,
+) -> Estimate {
+  spec has_enough = survey.fish.size >= standards.min_fish
+  spec is_covered =
+    100 * count_outside(survey, curve) <= standards.max_outside_percent * survey.fish.size
+  claim if succeeds { has_enough and is_covered and result.stock == stock }
+  claim (fails Withheld.too_few_fish) == not has_enough
+  claim (fails Withheld.too_many_outside) == (has_enough and not is_covered)
+
+  if survey.fish.size < standards.min_fish { fail Withheld.too_few_fish }
+  allowed_outside = survey.fish.size * standards.max_outside_percent / 100
+  if count_outside(survey, curve) > allowed_outside { fail Withheld.too_many_outside }
+
+  pen = Population(rig, survey.fish, curve)
+  extrapolated = pen.extrapolated_percent()
+  if extrapolated > F64(standards.max_extrapolated_percent) {
+    fail Withheld.too_much_extrapolated(extrapolated)
+  }
+
+  margins = pen.margins()
+  mean = Figure.around(pen.mean_kg(), margins.total()) else fail Withheld.out_of_scale
+  biomass = mean.times(stock) else fail Withheld.out_of_scale
+  Estimate {
+    stock,
+    mean,
+    biomass,
+    classes: classes.divide(pen, boundaries, stock),
+    margins,
+    uncorrected_mean_kg: pen.uncorrected_mean_kg(),
+  }
+}
+
+// `margin` applies to the logarithm, so the interval never goes below 0.
+fn Figure.around(kg: F64, margin: F64) -> Figure? {
+  claim if result is some(figure) { 0 <= figure.low <= figure.best <= figure.high }
+
+  high = try (1000.0 * kg * margin.exp()).round().to_int(0)
+  best = try (1000.0 * kg).round().to_int(0, high)
+  low = try (1000.0 * kg / margin.exp()).round().to_int(0, best)
+  Figure { low: Kilograms.units(low), best: Kilograms.units(best), high: Kilograms.units(high) }
+}
+
+fn Figure.times(self, stock: Stock) -> Figure? {
+  high = Kilograms.units(try @high.units.checked_mul(stock))
+  Figure { low: @low * stock, best: @best * stock, high }
+}

@@ -1,0 +1,58 @@
+import vectors { vec3 }
+import ./fixtures { cube_law, plain_rig, side_on, sighting_of }
+import ./measure { Tolerances }
+import ./sightings { Sighting }
+
+fn shoal(count: Size, length_m: F64) -> List<Sighting> {
+  List.filled_by(count, n => side_on(length_m, "{length_m} {n}"))
+}
+
+fn estimate_of(
+  seen: [Sighting],
+  standards: Standards = Standards {},
+  stock: Stock = 50_000,
+) -> Estimate {
+  survey = Survey(plain_rig, seen, Tolerances {})
+  Estimate(plain_rig, survey, cube_law, stock, Boundaries { kg: [2, 3] }, standards)
+}
+
+test "a pen of identical fish weighs their number times one's weight" {
+  found = estimate_of(shoal(100, 0.6))
+  expect found.mean == Figure { low: 2.16, best: 2.16, high: 2.16 }
+  expect found.biomass == Figure { low: 108_000, best: 108_000, high: 108_000 }
+  expect found.classes.map(class => class.count) == [0, 50_000, 0]
+}
+
+test "too few fish give no biomass, however many frames they're in" {
+  expect estimate_of(shoal(each(0, 1, 99), 0.6)) fails :too_few_fish
+  expect estimate_of(List.filled_by(500, frame => side_on(0.6, "a", frame))) fails :too_few_fish
+  expect estimate_of(shoal(99, 0.6) + [side_on(0.6, "cut off", x: 0.5)]) fails :too_few_fish
+}
+
+test "a tenth of the fish may be outside the hand-weighed range, counting both ends" {
+  expect estimate_of(shoal(90, 0.7) + shoal(5, 0.49) + shoal(5, 0.81)).stock == 50_000
+  expect estimate_of(shoal(98, 0.7) + shoal(6, 0.49) + shoal(5, 0.81)) fails :too_many_outside
+}
+
+test "one giant can't carry the biomass" {
+  giant = sighting_of(vec3(0.75, 0.0, 1.45), vec3(-0.55, 0.0, 1.45), "giant")
+  expect estimate_of(shoal(200, 0.6) + [giant]) fails :too_much_extrapolated(_)
+}
+
+test "a biomass that's too large to hold is withheld" {
+  expect estimate_of(shoal(100, 0.6), stock: Int.max_value()) fails :out_of_scale
+}
+
+test "a fish that lingers, or rows in another order, change nothing" {
+  seen = shoal(60, 0.55) + shoal(40, 0.7) + [side_on(0.8, "tame", 0)]
+  lingering = List.filled_by(300, frame => side_on(0.8, "tame", frame + 1))
+  expect estimate_of(seen + lingering) == estimate_of(seen)
+  expect estimate_of(seen.reversed()) == estimate_of(seen)
+}
+
+test "four times the fish halve the interval" {
+  few = estimate_of(shoal(50, 0.55) + shoal(50, 0.75)).biomass
+  many = estimate_of(shoal(200, 0.55) + shoal(200, 0.75)).biomass
+  expect few.best == many.best
+  expect (F64((few.high - few.low).units) / F64((many.high - many.low).units)).is_near(2.0, 0.05)
+}
