@@ -33,6 +33,7 @@ pub type Estimate {
   pub readonly classes: List<SizeClass>,
   pub readonly margins: Margins,
   pub readonly uncorrected_mean_kg: F64,
+  pub readonly is_view_too_small: Bool,
 }
   claim @classes.sum(class => class.count) == @stock
   claim every class in @classes { 0 <= class.fewest <= class.count <= class.most <= @stock }
@@ -87,6 +88,7 @@ pub fn Estimate.new(
     classes: classes.divide(pen, boundaries, stock),
     margins,
     uncorrected_mean_kg: pen.uncorrected_mean_kg(),
+    is_view_too_small: pen.is_view_too_small,
   }
 }
 

@@ -2,6 +2,9 @@
 import cli
 import io
 import system
+import ./classes { Boundaries, Stock }
+import ./curve
+import ./estimate { Estimate, MinFish, Standards }
 import ./measure { Degrees, Percent, Tolerances }
 import ./report
 import ./rig { Positive, Rig }
@@ -9,9 +12,11 @@ import ./sightings
 import ./survey { Survey }
 
 type Command =
-  | lengths(sightings: cli.File)  // list each fish's length, as CSV
+  | estimate(sightings: cli.File, PenOptions)  // report the mean weight, size classes and biomass
+  | lengths(sightings: cli.File)               // list each fish's length, as CSV
 
 const usual = Tolerances {}
+const usual_standards = Standards {}
 
 // Estimates a salmon pen's weights from stereo camera sightings.
 data Options {
@@ -32,8 +37,27 @@ Options is cli.Cli {
   command as "COMMAND"
 }
 
+data PenOptions {
+  samples: cli.File,  // the hand-weighed fish, as CSV
+  stock: Stock,       // how many fish the pen holds
+  // the weights that divide the size classes
+  classes: Boundaries = Boundaries { kg: [1, 2, 3, 4, 5, 6, 7, 8] },
+  // how many fish have to be measured
+  min_fish: MinFish = usual_standards.min_fish,
+  // how many of them may be outside the hand-weighed range
+  max_outside: Percent = usual_standards.max_outside_percent,
+  // how much of the biomass may come from those
+  max_extrapolated: Percent = usual_standards.max_extrapolated_percent,
+}
+
+PenOptions is cli.Cli {
+  classes as "--classes KG,KG"
+  max_outside as "--max-outside PERCENT"
+  max_extrapolated as "--max-extrapolated PERCENT"
+}
+
 // The ways that a run can fail. Each one holds the message for the user.
-type Failure = bad_input(Text) | lost_output(Text)
+type Failure = withheld(Text) | bad_input(Text) | lost_output(Text)
 
 fn load<T: Owned, E: Shown>(file: cli.File, parse: fn(Str) -> T fails E) -> T {
   text = io.read_text(file.path()) catch e { fail Failure.bad_input(e.unquoted()) }
@@ -60,8 +84,27 @@ fn Options.survey(self, cameras: Rig, file: cli.File) -> Survey {
 fn run(options: Options) {
   cameras = load(options.rig, rig.parse)
   match options.command {
+    :estimate(file, pen) => print_estimate(cameras, options.survey(cameras, file), pen)
     :lengths(file) => print_lengths(options.survey(cameras, file))
   }
+}
+
+// The summary is printed even if the estimate is withheld, since it shows the crew what to mend.
+fn print_estimate(cameras: Rig, measured: Survey, pen: PenOptions) {
+  fitted = load(pen.samples, curve.parse)
+  print(report.survey_summary(measured) + report.curve_summary(measured, fitted))
+
+  standards = Standards {
+    min_fish: pen.min_fish,
+    max_outside_percent: pen.max_outside,
+    max_extrapolated_percent: pen.max_extrapolated,
+  }
+
+  found = Estimate(cameras, measured, fitted, pen.stock, pen.classes, standards) catch reason {
+    fail Failure.withheld(report.why_withheld(reason, standards))
+  }
+
+  print("\n" + report.figures(found))
 }
 
 fn print_lengths(measured: Survey) {
@@ -73,6 +116,7 @@ fn main() -> u8 {
   options = cli.read<Options>("penweight") catch e { return cli.report(e) }
   run(options) catch failure {
     return match failure {
+      :withheld(message) => report_error(1, "no biomass: {message}")
       :bad_input(message) => report_error(2, message)
       :lost_output(message) => report_error(3, message)
     }

@@ -13,8 +13,17 @@ const seen = """
   c,3,900,400,600,400,700,400,350,400
   """
 
+const weighed = "length_cm,weight_kg\n50,1.25\n60,2.16\n80,5.12\n"
+
+const estimate_command = "estimate seen --rig rig --samples weighed --stock 1001"
+
 fn with_tool(scene: fn()) {
-  scenarios.run(main, autostart: false, files: [("rig", plain_rig_json), ("seen", seen)], scene)
+  scenarios.run(
+    main,
+    autostart: false,
+    files: [("rig", plain_rig_json), ("seen", seen), ("weighed", weighed)],
+    scene,
+  )
 }
 
 fn refusal(message: Str) -> CommandResult {
@@ -46,5 +55,82 @@ test "bad input is refused, with its file and place" with scenarios {
       == refusal("twice: line 4 has the same track and frame as line 2")
     expect run_command("lengths seen --rig rig --max-angle 91").exit_code == 2
     expect run_command("lengths seen --rig seen").exit_code == 2
+  })
+}
+
+// A hundred fish of 60 cm.
+fn uniform_shoal() -> Text {
+  rows = List.filled_by(100, n => "{n},1,1000,400,400,400,800,400,200,400")
+  "{seen.lines()[0]}\n{rows.join("\n")}"
+}
+
+test "estimate prints the whole report" with scenarios {
+  expected = """
+    Sightings      100 used, 0 rejected
+    Fish measured  100
+                   not checked for a bend (one frame, no mid-body point): 100
+    Hand-weighed   3 fish, 50.0 to 80.0 cm
+                   measured fish outside that range: 0
+    Weight curve   kg = 10.000 * meters^3.000, with 0.0% scatter
+
+    Mean weight    2.160 kg (95% interval 2.096 to 2.225)
+                   2.160 kg before correcting for fish that didn't fit
+    Biomass        2,162 kg (95% interval 2,098 to 2,227)
+    Uncertainty    sampling 0.0%, curve 0.0%, calibration 3.0%
+
+    Size class        Share   Fish  95% interval
+    under 2 kg         0.0%      0       0 to 37
+    2 to 2.5 kg      100.0%  1,001  964 to 1,001
+    2.5 kg and over    0.0%      0       0 to 37
+    Stock                    1,001
+
+    """
+  with_tool(() => {
+    write_file("seen", uniform_shoal())
+    write_file("rig", plain_rig_json.replace(`"near_m"`, `"scale_error_percent": 1, "near_m"`))
+    expect run_command("{estimate_command} --classes 2,2.5") == CommandResult { stdout: expected }
+  })
+}
+
+test "a withheld estimate says why, and prints no weight of the pen" with scenarios {
+  (options, why) = each(
+    ("", "fewer than 100 fish were measured (--min-fish)"),
+    ("--min-fish 2", "over 10% of the fish are outside the hand-weighed range (--max-outside)"),
+    (
+      "--min-fish 2 --max-outside 100",
+      "100.0% of it would come from fish outside the hand-weighed range, which is over 25% (--max-extrapolated)",
+    ),
+  )
+  with_tool(() => {
+    write_file("weighed", "length_cm,weight_kg\n70,3.43\n80,5.12\n100,10\n")
+    outcome = run_command("{estimate_command} {options}")
+    expect (outcome.exit_code, outcome.stderr) == (1, "penweight: no biomass: {why}\n")
+    expect outcome.stdout.ends_with(
+      "range: 2\nWeight curve   kg = 10.000 * meters^3.000, with 0.0% scatter\n"
+    )
+  })
+}
+
+test "a hand-weighed fish that wouldn't fit in view brings a warning" with scenarios {
+  with_tool(() => {
+    outcome = run_command("{estimate_command} --min-fish 2")
+    expect outcome.exit_code == 0 and not outcome.stdout.contains("Warning")
+    write_file("weighed", weighed + "160,40.96\n")
+    expect run_command("{estimate_command} --min-fish 2").stdout
+      .contains("these figures may be low")
+  })
+}
+
+test "bad samples, stock counts and classes are refused" with scenarios {
+  with_tool(() => {
+    for option in [
+      "--stock 0", "--min-fish 1", "--classes 3,2", "--classes 2,2", "--classes 0,1", "--classes x",
+    ] {
+      expect run_command("{estimate_command} {option}").exit_code == 2
+    }
+
+    write_file("weighed", "length_cm,weight_kg\n70,3.43\n")
+    expect run_command(estimate_command)
+      == refusal("weighed: at least 3 hand-weighed fish are needed")
   })
 }

@@ -10,8 +10,13 @@ import ./visibility { Visibility }
 pub data Member { length_m: F64, share: F64 }
 
 // `scale_margin` is the calibration's 95% margin on the logarithm of every length.
-pub data Population { members: List<Member>, curve: Curve, scale_margin: F64 = 0.0 }
-  where members.size >= 2
+// `is_view_too_small` says that the longest fish known to be in the pen hardly ever fit in view.
+pub data Population {
+  members: List<Member>,
+  curve: Curve,
+  scale_margin: F64 = 0.0,
+  is_view_too_small: Bool = false,
+} where members.size >= 2
 
 // The independent 95% margins on the logarithm of the mean weight. So 0.02 is about 2%.
 pub data Margins { sampling: F64, curve: F64, calibration: F64 }
@@ -30,7 +35,13 @@ pub fn Population.new(rig: Rig, fish: [Fish], curve: Curve) -> Population {
     share: visibility.weighting(one.length_m) / total,
   })
 
-  Population { members, curve, scale_margin: (rig.scale_error_percent / 100.0).log1p() }
+  longest_m = max(by_length[fish.size - 1].length_m, curve.longest_m)
+  Population {
+    members,
+    curve,
+    scale_margin: (rig.scale_error_percent / 100.0).log1p(),
+    is_view_too_small: not visibility.can_correct(longest_m),
+  }
 }
 
 // The mean over the pen of a function of length.

@@ -1,7 +1,12 @@
 // Lays out what the commands print.
 import csv
 import printf
+import unicode
+import ./classes { Kilograms, SizeClass, short_text }
+import ./curve { Curve }
+import ./estimate { Estimate, Figure, Standards, Withheld }
 import ./measure { Rejection }
+import ./population { Margins }
 import ./survey { Survey }
 
 pub fn lengths_csv(survey: Survey) -> Text {
@@ -41,6 +46,79 @@ pub fn survey_summary(survey: Survey) -> Text {
 
   text
 }
+
+pub fn curve_summary(survey: Survey, curve: Curve) -> Text {
+  formula = "kg = {curve.mean_kg(1.0).to_fixed(3)} * meters^{curve.exponent.to_fixed(3)}"
+  range = "{centimeters(curve.shortest_m)} to {centimeters(curve.longest_m)} cm"
+  outside = estimate.count_outside(survey, curve)
+  line("Hand-weighed", "{curve.sample_count.with_commas()} fish, {range}")
+    + line("", "measured fish outside that range: {outside.with_commas()}")
+    + line("Weight curve", "{formula}, with {percent(curve.scatter)} scatter")
+}
+
+pub fn figures(found: Estimate) -> Text {
+  var text = line("Mean weight", with_interval(found.mean, weight => weight.text()))
+    + line(
+      "",
+      "{found.uncorrected_mean_kg.to_fixed(3)} kg before correcting for fish that didn't fit",
+    )
+    + line("Biomass", with_interval(found.biomass, weight => weight.to_int(:half_up).with_commas()))
+    + line("Uncertainty", sources(found.margins))
+  if found.is_view_too_small {
+    text += line("Warning", "the longest fish hardly ever fit in view, so these figures may be low")
+  }
+
+  text + "\n" + class_table(found)
+}
+
+fn with_interval(figure: Figure, show: fn(Kilograms) -> Text) -> Text {
+  "{show(figure.best)} kg (95% interval {show(figure.low)} to {show(figure.high)})"
+}
+
+fn sources(margins: Margins) -> Text {
+  calibration = if margins.calibration > 0.0 {
+    percent(margins.calibration)
+  } else {
+    "not included"
+  }
+
+  "sampling {percent(margins.sampling)}, curve {percent(margins.curve)}, calibration {calibration}"
+}
+
+fn class_table(found: Estimate) -> Text {
+  var rows: List<List<Text>> = [["Size class", "Share", "Fish", "95% interval"]]
+  for class in found.classes {
+    share = percent(F64(class.count) / F64(found.stock))
+    interval = "{class.fewest.with_commas()} to {class.most.with_commas()}"
+    rows.push([class_name(class), share, class.count.with_commas(), interval])
+  }
+
+  rows.push(["Stock", "", found.stock.with_commas()])
+  unicode.format_table(rows, [:left, :right, :right, :right])
+}
+
+fn class_name(class: SizeClass) -> Text {
+  match (class.from, class.below) {
+    (some(from), some(below)) => "{short_text(from)} to {short_text(below)} kg"
+    (none, some(below)) => "under {short_text(below)} kg"
+    (some(from), none) => "{short_text(from)} kg and over"
+    (none, none) => "any weight"
+  }
+}
+
+pub fn why_withheld(reason: Withheld, standards: Standards) -> Text {
+  match reason {
+    :too_few_fish => "fewer than {standards.min_fish} fish were measured (--min-fish)"
+    :too_many_outside => "over {standards.max_outside_percent}% of the fish are outside the hand-weighed range (--max-outside)"
+    :too_much_extrapolated(share) =>
+      "{share.to_fixed(1)}% of it would come from fish outside the hand-weighed range, "
+        + "which is over {standards.max_extrapolated_percent}% (--max-extrapolated)"
+    :out_of_scale =>
+      "the figures are too large to be real, so check the samples and the stock count"
+  }
+}
+
+fn percent(fraction: F64) -> Text { "{(fraction * 100.0).to_fixed(1)}%" }
 
 fn line(label: Str, value: Str) -> Text { "{label.pad_end(15)}{value}\n" }
 
