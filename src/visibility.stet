@@ -16,6 +16,7 @@ const least_chance = 0.01
 pub type Visibility {
   spans_m: List<F64>,       // shortest first
   inverse_sums: List<F64>,  // the sum of 1/s over each `spans_m[i..]`, including the empty one
+  step_m: F64,              // how far a fish swims between frames
   travel_m: F64 = 0.0,      // how far a fish is followed, up to one crossing of the view
   crossed: F64 = 0.0,       // the same, as a fraction of a crossing
 }
@@ -26,28 +27,43 @@ pub fn Visibility.new(rig: Rig, fish: [Fish]) -> Visibility {
   spans_m = view.sample_spans_m(rig, fish.map(one => one.heading)).sorted_by(span => span)
   var inverse_sums = List.filled(spans_m.size + 1, 0.0)
   for at, span in reverse spans_m { inverse_sums[at] = inverse_sums[at + 1] + 1.0 / span }
-  stills = Visibility { spans_m, inverse_sums }
+  stills = Visibility { spans_m, inverse_sums, step_m: typical_step_m(fish) }
 
-  (fits, arrivals_per_m) = stills.room(survey.median(fish.map(one => one.length_m)))
-  if not (fits > 0.0) { return stills }
+  typical_m = survey.median(fish.map(one => one.length_m))
+  (fits, arrivals_per_m) = (stills.still_chance(typical_m), stills.arrivals_per_m(typical_m))
+  if not (fits > 0.0 and arrivals_per_m > 0.0) { return stills }
   crossing_m = fits / arrivals_per_m
   travel_m = min(math.sum_of(fish, one => one.travel_m) / F64(fish.size), crossing_m)
   Visibility { ..stills, travel_m, crossed: travel_m / crossing_m }
 }
 
-// Returns the chance that a fish whose middle is in view fits in it, and the rate at which others
-// come to fit for each meter that they swim.
-fn Visibility.room(self, length_m: F64) -> (F64, F64) {
+fn typical_step_m(fish: [Fish]) -> F64 {
+  steps =
+    fish.filter_map(one => if one.frames > 1 { some(one.travel_m / F64(one.frames)) } else { none })
+  if steps.is_empty() { 0.0 } else { survey.median(steps) }
+}
+
+// The mean of 1/s over all spans, where those that are too short for this length count as 0.
+fn Visibility.opening(self, length_m: F64) -> F64 {
   first = @spans_m.partition_point(span => span <= length_m)
-  if first == @spans_m.size { return (0.0, 0.0) }
-  long_enough = F64(@spans_m.size - first) / F64(@spans_m.size)
-  arrivals_per_m = @inverse_sums[first] / F64(@spans_m.size)
-  (long_enough - length_m * arrivals_per_m, arrivals_per_m)
+  if first == @spans_m.size { 0.0 } else { @inverse_sums[first] / F64(@spans_m.size) }
+}
+
+// The chance that a fish whose middle is in view fits in it.
+fn Visibility.still_chance(self, length_m: F64) -> F64 {
+  long_enough = @spans_m.size - @spans_m.partition_point(span => span <= length_m)
+  if long_enough == 0 { return 0.0 }
+  F64(long_enough) / F64(@spans_m.size) - length_m * @opening(length_m)
+}
+
+// The rate at which fish are first caught whole, for each meter that they swim. A fish goes up to a
+// step further before the next frame is taken, and has to fit then too.
+fn Visibility.arrivals_per_m(self, length_m: F64) -> F64 {
+  math.sum_of([0.1, 0.3, 0.5, 0.7, 0.9], part => @opening(length_m + part * @step_m)) / 5.0
 }
 
 fn Visibility.chance(self, length_m: F64) -> F64 {
-  (fits, arrivals_per_m) = @room(length_m)
-  (1.0 - @crossed) * fits + @travel_m * arrivals_per_m
+  (1.0 - @crossed) * @still_chance(length_m) + @travel_m * @arrivals_per_m(length_m)
 }
 
 // How much a measured fish counts for. Only the ratios between these matter.

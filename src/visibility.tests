@@ -35,6 +35,18 @@ test "a fish that swims right across is only missed where the view is narrower t
   }
 }
 
+test "a fish that only fits between two frames is missed too" {
+  video = Visibility(plain_rig, [Fish { ..fish(1.2), frames: 4 }])
+  for length in [0.3, 0.9, 1.2] {
+    expected = caught_every(0.3, length) / caught_every(0.3, 0.6)
+    expect (video.chance(length) / video.chance(0.6)).is_near(expected, 0.01)
+  }
+}
+
+fn caught_every(step: F64, length: F64) -> F64 {
+  over_distances((width, height) => height * ((width - length) / step).clamp(0.0, 1.0))
+}
+
 type Tenths = Int where -10 <= it <= 10
 
 test "a longer fish never counts for less" (

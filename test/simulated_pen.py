@@ -1,0 +1,103 @@
+"""Films a made-up pen whose true weights are known. It shares no code with the program.
+
+Fish are put anywhere in the water, and only those that land in both frames are written down, so
+large fish go missing just as they do at sea. Run it to write a small survey to the current folder.
+"""
+import json
+import random
+from math import cos, exp, log, radians, sin
+from statistics import NormalDist
+
+CAMERA = dict(width=1280, height=960, fx=1200, fy=1200, cx=645, cy=475, k1=0.12, p1=0.001)
+TOE_IN, BASELINE = 0.06, 0.25
+RIG = dict(left=CAMERA, right=CAMERA, rotation=[0, TOE_IN, 0], translation_m=[-BASELINE, 0, 0],
+           near_m=0.6, far_m=1.6)
+CENTER, REACH = (0.1, 0, 1.2), 1.25  # a ball that holds the whole view
+
+LOG_LENGTH = NormalDist(log(0.68), 0.09)
+KG_AT_ONE_METER, EXPONENT, SCATTER = 12.5, 3.1, 0.08
+LOG_WEIGHT = log(KG_AT_ONE_METER) + EXPONENT * LOG_LENGTH + NormalDist(0, SCATTER)
+TRUE_MEAN_KG = exp(LOG_WEIGHT.mean + LOG_WEIGHT.variance / 2)
+
+COLUMNS = [f"{side}_{part}_{axis}"
+           for part in ("nose", "tail", "mid") for side in ("left", "right") for axis in "xy"]
+
+
+def draw_length(rng):
+    return exp(rng.gauss(LOG_LENGTH.mean, LOG_LENGTH.stdev))
+
+
+def moved(point, direction, distance):
+    return [p + d * distance for p, d in zip(point, direction)]
+
+
+def pixel(x, y, z):
+    """Where a camera sees a point in its own axes, or None if it's out of frame."""
+    if z <= 0:
+        return None
+    c, x, y = CAMERA, x / z, y / z
+    r2 = x * x + y * y
+    u = c["cx"] + c["fx"] * (x * (1 + c["k1"] * r2) + 2 * c["p1"] * x * y)
+    v = c["cy"] + c["fy"] * (y * (1 + c["k1"] * r2) + c["p1"] * (r2 + 2 * y * y))
+    return [u, v] if 0 <= u <= c["width"] and 0 <= v <= c["height"] else None
+
+
+def marks(rng, points):
+    """The tracker's noisy pixels for these points, or None unless both cameras see them all."""
+    seen = []
+    for x, y, z in points:
+        left = pixel(x, y, z)
+        right = left and pixel(cos(TOE_IN) * x + sin(TOE_IN) * z - BASELINE, y,
+                               cos(TOE_IN) * z - sin(TOE_IN) * x)
+        if not right or z > RIG["far_m"] + 0.05:
+            return None
+        seen += left + right
+    return [value + rng.gauss(0, 0.7) for value in seen]
+
+
+def film_one_fish(rng, is_video):
+    """Yields the marks in each frame that the fish is in. In video, it swims right past."""
+    length = draw_length(rng)
+    yaw, pitch = radians(rng.gauss(0, 20)), radians(rng.gauss(0, 8))
+    ahead = (cos(yaw) * cos(pitch), sin(pitch), sin(yaw) * cos(pitch))
+    aside = (-sin(yaw), 0, cos(yaw))
+    below = (-cos(yaw) * sin(pitch), cos(pitch), -sin(yaw) * sin(pitch))
+    path = moved(moved(CENTER, aside, rng.uniform(-REACH, REACH)), below, rng.uniform(-REACH, REACH))
+    step = 0.12 if is_video else 2 * REACH
+    along = -REACH + rng.uniform(0, step)
+    while along < REACH:
+        middle = moved(path, ahead, along)
+        bulge = rng.uniform(0.15, 0.22) if rng.random() < 0.1 else 0
+        half = length * (1 - 8 / 3 * bulge**2) / 2
+        seen = marks(rng, [moved(middle, ahead, half), moved(middle, ahead, -half),
+                           moved(middle, aside, bulge * length)])
+        if seen:
+            yield seen
+        along += step
+
+
+def write_survey(seed, tracks, samples, is_video):
+    rng = random.Random(seed)
+    with open("rig.json", "w") as out:
+        fields = ",\n".join(f'  "{name}": {json.dumps(value)}' for name, value in RIG.items())
+        print("{\n" + fields + "\n}", file=out)
+
+    with open("samples.csv", "w") as out:
+        print("length_cm,weight_kg", file=out)
+        for _ in range(samples):
+            length = draw_length(rng)
+            weight = KG_AT_ONE_METER * length**EXPONENT * exp(rng.gauss(0, SCATTER))
+            print(f"{length * 100:.1f},{weight:.2f}", file=out)
+
+    with open("sightings.csv", "w") as out:
+        print("track", "frame", *COLUMNS, sep=",", file=out)
+        for track in range(1, tracks + 1):
+            frames = []
+            while not frames:
+                frames = list(film_one_fish(rng, is_video))
+            for frame, seen in enumerate(frames, start=10 * track):
+                print(track, frame, *(f"{value:.1f}" for value in seen), sep=",", file=out)
+
+
+if __name__ == "__main__":
+    write_survey(seed=1, tracks=150, samples=60, is_video=True)
