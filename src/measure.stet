@@ -57,7 +57,7 @@ pub fn pose(rig: Rig, sighting: Sighting, tolerances: Tolerances) -> Pose {
     mid: sighting.mid.map(pixels => locate(rig, pixels, tolerances)),
   }
 
-  if not (found.length_m() > 0.0) { fail Rejection.mismatched }
+  if not (0.0 < found.length_m() < F64.infinity()) { fail Rejection.mismatched }
   if not [found.nose, found.tail].all(end => rig.near_m <= end.z <= rig.far_m) {
     fail Rejection.out_of_range
   }

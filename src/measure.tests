@@ -51,3 +51,8 @@ test "marks that can't be of one fish are rejected" {
   expect length_of(Sighting { ..side_on(0.6), nose }) fails :mismatched
   expect length_of(side_on(0.0)) fails :mismatched
 }
+
+test "a length that overflows is rejected" {
+  vast = Rig { ..plain_rig, translation_m: [-1e154, 0.0, 0.0], far_m: 1e200 }
+  expect pose(vast, side_on(0.6), Tolerances {}) fails :mismatched
+}

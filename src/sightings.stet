@@ -72,5 +72,7 @@ pub fn parse(text: Str) -> List<Sighting> {
     sightings.push(sighting)
   }
 
+  // With no rows, nothing has checked the header yet.
+  if sightings.is_empty() { _ = csv.decode<Row>(text, ',', options) }
   sightings
 }

@@ -37,3 +37,8 @@ test "a track can't be in one frame twice" {
   rows = ["a,1", "b,1", "a,2", "a,1"].map(start => "{start},1,2,3,4,5,6,7,8")
   expect parse("{header}\n{rows.join("\n")}") fails RepeatedFrame { line: 5, first_line: 2 }
 }
+
+test "a file with no rows still needs its header" {
+  expect parse(header) == []
+  expect parse(each("", "length_cm,weight_kg\n")) fails csv.RecordError { .. }
+}
