@@ -12,3 +12,12 @@
 4. No biomass is given when too few fish were measured, or too many of them are outside the hand-weighed lengths.
 5. A longer fish never counts for less than a shorter one, so a pen doesn't look light because its large fish didn't fit in the frame.
 6. The biomass is the mean weight times the stock count, and every figure lies inside its own interval.
+
+## Other rules
+- A track name is one fish throughout the file, and a fish that returns under a new name counts again. Two rows with the same track and frame are refused as bad input.
+- A fish's length is the median of its usable frames, each measured straight from nose to tail. The angle is taken against the left camera's image plane, so a fish may climb or dive at any slope.
+- In stills, a fish counts in inverse proportion to the volume in which it fits. The further the survey's fish were followed across the view, the milder the correction, since a passing fish has many chances to fit.
+- A chance of fitting under 1% is taken as 1%. The report warns if that applies to the longest measured or hand-weighed fish.
+- The curve needs at least three hand-weighed fish, of more than one length, whose weights rise with length. Their range includes both its ends, to the nearest millimeter.
+- Fish of one length are spread over the size classes as the hand-weighed fish scatter about the curve. A class includes its lower boundary. Numbers are rounded by largest remainder, and a tie goes to the lighter class.
+- The same input always gives the same estimate, whatever the order of the sightings.

@@ -18,6 +18,25 @@ expect_text() {
   grep -qF -- "$2" "$1" || { echo "expected '$2' in $1, but got: $(cat "$1")"; exit 1; }
 }
 
+estimate() {
+  "$PROGRAM" estimate --rig rig.json --samples samples.csv --stock 120000 "$@"
+}
+
+cp "$(dirname "$0")"/../example/* .
+
+expect_exit 0 estimate sightings.csv --classes 3,4,5,6
+diff report.txt out
+
+expect_exit 1 estimate sightings.csv --min-fish 125
+expect_text err 'no biomass: fewer than 125 fish'
+
+# A million sightings: the example's 124 fish, each under 2,000 names.
+awk 'NR == 1 { print; next } { for (i = 0; i < 2000; i++) print i "-" $0 }' sightings.csv > large.csv
+expect_exit 0 estimate large.csv
+expect_text out 'Fish measured  248,000'
+
+expect_exit 3 sh -c '"$PROGRAM" lengths sightings.csv --rig rig.json > /dev/full'
+
 expect_exit 2 "$PROGRAM" lengths missing --rig missing
 expect_text err 'no such file or folder'
 
