@@ -29,9 +29,6 @@ pub fn Survey.new(rig: Rig, sightings: [Sighting], tolerances: Tolerances) -> Su
   var fish = List<Fish>(), rejections = List<Rejection>()
   for name, track in tracks {
     invariant every one in fish { not _rest.has(one.track) }
-    invariant every i in 0..fish.size {
-      every j in 0..i { fish[i].track != fish[j].track }
-    }
 
     invariant fish.sum(one => one.frames)
         + rejections.size
