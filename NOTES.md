@@ -3,6 +3,7 @@
 ## Open questions
 - **How can a nose and a tail show a bend?** In one frame they can't. So a sighting may also have a mid-body point, and a frame that's much shorter than the rest of its track counts as bent. A fish with one frame and no mid-body point is kept, and the report says how many there were. Should those be rejected instead?
 - **How few is "too few", and how many is "too many"?** The defaults are under 100 fish, and over 10% of them outside the hand-weighed lengths. Both are options. The first counts fish and not frames, since a hundred frames of one fish say nothing about the pen.
+- **Should "too many" also go by weight?** One bad mark that looks like a giant fish can inflate the biomass while being a tiny share of the lengths. So it is also withheld if over 25% of it would come from outside the hand-weighed range. `--max-extrapolated 100` turns that off.
 - **Should the mean and the size classes be shown when the biomass isn't?** They're withheld too, since either gives the biomass by one multiplication.
 
 ## Rules that must always hold
