@@ -67,6 +67,12 @@ pub fn Estimate.new(
   claim if succeeds { has_enough and is_covered and result.stock == stock }
   claim (fails Withheld.too_few_fish) == not has_enough
   claim (fails Withheld.too_many_outside) == (has_enough and not is_covered)
+  claim if has_enough and is_covered {
+    percent = Population(rig, survey.fish, curve).extrapolated_percent()
+    limit = F64(standards.max_extrapolated_percent)
+    (if succeeds { percent <= limit })
+      and (fails Withheld.too_much_extrapolated(_)) == (percent > limit)
+  }
 
   if survey.fish.size < standards.min_fish { fail Withheld.too_few_fish }
   allowed_outside = survey.fish.size * standards.max_outside_percent / 100
@@ -74,6 +80,7 @@ pub fn Estimate.new(
 
   pen = Population(rig, survey.fish, curve)
   extrapolated = pen.extrapolated_percent()
+  if extrapolated.is_nan() { fail Withheld.out_of_scale }
   if extrapolated > F64(standards.max_extrapolated_percent) {
     fail Withheld.too_much_extrapolated(extrapolated)
   }

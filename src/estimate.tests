@@ -39,6 +39,37 @@ test "one giant can't carry the biomass" {
   expect estimate_of(shoal(200, 0.6) + [giant]) fails :too_much_extrapolated(_)
 }
 
+// Nine fish of 1.25 kg to one of 7.29 kg. Integrating by hand, the plain rig has room 0.4817 for a
+// small one and 0.2132 for a large one, so the large are 20.1% of the pen and 59.4% of its biomass.
+test "the extrapolated part goes by corrected weight, and is withheld just past its limit" {
+  seen = shoal(90, 0.5) + shoal(10, 0.9)
+  expect estimate_of(seen, Standards { max_extrapolated_percent: 60 }) succeeds
+  expect estimate_of(seen, Standards { max_extrapolated_percent: 59 }) fails :too_much_extrapolated(
+    _
+  )
+}
+
+// In the same way, four large fish make up 24.8% beside 160 small ones, and 25.3% beside 156.
+test "a quarter of the biomass may be extrapolated" {
+  expect estimate_of(shoal(160, 0.5) + shoal(4, 0.9)) succeeds
+  expect estimate_of(shoal(156, 0.5) + shoal(4, 0.9)) fails :too_much_extrapolated(_)
+}
+
+test "a limit of 0 allows a pen with nothing extrapolated, and one of 100 allows any" {
+  strict = Standards { max_extrapolated_percent: 0 }
+  expect estimate_of(shoal(100, 0.6), strict) succeeds
+  expect estimate_of(shoal(100, 0.6) + shoal(1, 0.49), strict) fails :too_much_extrapolated(_)
+  lax = Standards { max_outside_percent: 100, max_extrapolated_percent: 100 }
+  expect estimate_of(shoal(50, 0.3) + shoal(50, 0.9), lax) succeeds
+}
+
+test "weights that overflow are withheld, and don't slip under the limit" {
+  survey = Survey(plain_rig, shoal(95, 0.6) + shoal(5, 0.9), Tolerances {})
+  curve = Curve { ..cube_law, center_log_kg: each(-800.0, 50.0, 800.0) }
+  standards = Standards { max_extrapolated_percent: 100 }
+  expect Estimate(plain_rig, survey, curve, 1, Boundaries { kg: [] }, standards) fails :out_of_scale
+}
+
 test "a biomass that's too large to hold is withheld" {
   expect estimate_of(shoal(100, 0.6), stock: Int.max_value()) fails :out_of_scale
 }
