@@ -56,6 +56,26 @@ PenOptions is cli.Cli {
   max_extrapolated as "--max-extrapolated PERCENT"
 }
 
+// Every survey and every estimate is made by the figures on the command line.
+claim before Survey.new(_, _, tolerances) {
+  any cli.read<Options>(_, _, _, _, _) returned options {
+    tolerances.mismatch_px == options.max_mismatch
+      and tolerances.angle_degrees == options.max_angle
+      and tolerances.bend_percent == options.max_bend
+      and tolerances.shortfall_percent == options.max_shortfall
+  }
+}
+
+claim before Estimate.new(_, _, _, stock, _, standards) {
+  any cli.read<Options>(_, _, _, _, _) returned options {
+    options.command is :estimate(_, pen)
+      and stock == pen.stock
+      and standards.min_fish == pen.min_fish
+      and standards.max_outside_percent == pen.max_outside
+      and standards.max_extrapolated_percent == pen.max_extrapolated
+  }
+}
+
 // The ways that a run can fail. Each one holds the message for the user.
 type Failure = withheld(Text) | bad_input(Text) | lost_output(Text)
 

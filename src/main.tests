@@ -47,6 +47,32 @@ test "lengths lists each fish once, and accounts for every sighting" with scenar
   })
 }
 
+// Each fish is 60 cm long, and is named for its flaw: a bulge in percent, or a mismatch in pixels.
+const flawed = """
+  {seen.lines()[0]},left_mid_x,left_mid_y,right_mid_x,right_mid_y
+  bulge 7.5,1,1000,400,400,400,800,400,200,400,700,445,500,445
+  bulge 8.5,1,1000,400,400,400,800,400,200,400,700,451,500,451
+  mismatch 4.5,1,1000,400,400,400,800,409,200,400,,,,
+  mismatch 5.5,1,1000,400,400,400,800,411,200,400,,,,
+  """
+
+test "--max-bend and --max-mismatch each move their own limit, up or down" with scenarios {
+  (options, kept) = each(
+    ("", "bulge 7.5, mismatch 4.5"),
+    ("--max-bend 9", "bulge 7.5, bulge 8.5, mismatch 4.5"),
+    ("--max-bend 7", "mismatch 4.5"),
+    ("--max-mismatch 5.6", "bulge 7.5, mismatch 4.5, mismatch 5.5"),
+    ("--max-mismatch 4.4", "bulge 7.5"),
+  )
+  with_tool(() => {
+    write_file("seen", flawed)
+    listed = run_command("lengths seen --rig rig {options}").stdout
+    expect listed.lines()[1..].map(row => row.cut(',').0).join(", ") == kept
+    summary = run_command("{estimate_command} {options}").stdout
+    expect summary.contains("Fish measured  {kept.split(',').count()}\n")
+  })
+}
+
 test "bad input is refused, with its file and place" with scenarios {
   with_tool(() => {
     expect run_command("lengths nope --rig rig") == refusal("nope: no such file or folder")
@@ -100,6 +126,14 @@ test "a withheld estimate says why, and prints no weight of the pen" with scenar
       "--min-fish 2 --max-outside 100",
       "100.0% of it would come from fish outside the hand-weighed range, which is over 25% (--max-extrapolated)",
     ),
+    (
+      "--min-fish 2 --max-outside 99",
+      "over 99% of the fish are outside the hand-weighed range (--max-outside)",
+    ),
+    (
+      "--min-fish 2 --max-outside 100 --max-extrapolated 100 --stock {Int.max_value()}",
+      "the figures are too large to be real, so check the samples and the stock count",
+    ),
   )
   with_tool(() => {
     write_file("weighed", "length_cm,weight_kg\n70,3.43\n80,5.12\n100,10\n")
@@ -108,6 +142,24 @@ test "a withheld estimate says why, and prints no weight of the pen" with scenar
     expect outcome.stdout.ends_with(
       "range: 2\nWeight curve   kg = 10.000 * meters^3.000, with 0.0% scatter\n"
     )
+  })
+}
+
+// Fish b is outside the range. By hand, the rig has room 0.4817 for it and 0.4074 for fish a, so
+// its 1.25 kg against 2.16 kg is 32.9% of the biomass.
+test "--max-extrapolated moves its limit, up or down" with scenarios {
+  command = "{estimate_command} --min-fish 2 --max-outside 50"
+  with_tool(() => {
+    write_file("weighed", "length_cm,weight_kg\n60,2.16\n70,3.43\n80,5.12\n")
+    for limit in [34, 100] {
+      expect run_command("{command} --max-extrapolated {limit}").stdout.contains("Biomass")
+    }
+
+    for limit in [0, 32] {
+      outcome = run_command("{command} --max-extrapolated {limit}")
+      expect outcome.exit_code == 1 and not outcome.stdout.contains("Biomass")
+      expect outcome.stderr.ends_with("which is over {limit}% (--max-extrapolated)\n")
+    }
   })
 }
 
