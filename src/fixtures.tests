@@ -1,7 +1,7 @@
-// A simple rig for the tests, whose pixels are worked out without the program's own geometry.
+// Simple rigs for the tests, whose pixels are worked out without the program's own geometry.
 import vectors { vec2, vec3 }
 import ./curve { Sample }
-import ./rig { Camera, PixelPair, Rig, Vector }
+import ./rig { Camera, Pixel, PixelPair, Rig, Vector }
 import ./sightings { Sighting }
 
 pub const plain_camera = Camera {
@@ -22,6 +22,34 @@ pub const plain_rig = Rig {
   far_m: 1.5,
 }
 
+// It differs from the plain camera in every figure. Its frame is narrower, and taller.
+pub const tall_camera = Camera {
+  width: 900,
+  height: 1100,
+  fx: 1150.0,
+  fy: 1050.0,
+  cx: 430.0,
+  cy: 570.0,
+}
+
+// The two unlike cameras each way round, parallel or turned inward, and not quite in line.
+pub const unlike_rigs = [
+  Rig { ..plain_rig, right: tall_camera },
+  Rig { ..plain_rig, left: tall_camera },
+  Rig {
+    ..plain_rig,
+    right: tall_camera,
+    rotation: [0.0, 0.15, 0.0],
+    translation_m: [-0.2, 0.05, 0.03],
+  },
+  Rig {
+    ..plain_rig,
+    left: tall_camera,
+    rotation: [0.0, 0.15, 0.0],
+    translation_m: [-0.2, -0.05, -0.03],
+  },
+]
+
 pub const plain_rig_json = """
   \{
     "left": \{"width": 1200, "height": 800, "fx": 1000, "fy": 1000, "cx": 600, "cy": 400},
@@ -30,12 +58,31 @@ pub const plain_rig_json = """
   }
   """
 
-pub fn pixels_of(point: Vector) -> PixelPair {
-  y = 400.0 + 1000.0 * point.y / point.z
+fn pinhole(camera: Camera, x: F64, y: F64, z: F64) -> Pixel {
+  vec2(camera.cx + camera.fx * x / z, camera.cy + camera.fy * y / z)
+}
+
+// The rig has to be free of distortion, and may only be turned about the vertical.
+pub fn pixels_of(point: Vector, rig: Rig = plain_rig) -> PixelPair {
+  (sin, cos) = (rig.rotation[1].sin(), rig.rotation[1].cos())
   PixelPair {
-    left: vec2(600.0 + 1000.0 * point.x / point.z, y),
-    right: vec2(600.0 + 1000.0 * (point.x - 0.2) / point.z, y),
+    left: pinhole(rig.left, point.x, point.y, point.z),
+    right: pinhole(
+      rig.right,
+      cos * point.x + sin * point.z + rig.translation_m[0],
+      point.y + rig.translation_m[1],
+      cos * point.z - sin * point.x + rig.translation_m[2],
+    ),
   }
+}
+
+fn is_on_sensor(camera: Camera, pixel: Pixel) -> Bool {
+  min(pixel.x, pixel.y) >= 0.0 and pixel.x <= F64(camera.width) and pixel.y <= F64(camera.height)
+}
+
+pub fn is_in_both_frames(point: Vector, rig: Rig) -> Bool {
+  pixels = pixels_of(point, rig)
+  is_on_sensor(rig.left, pixels.left) and is_on_sensor(rig.right, pixels.right)
 }
 
 pub fn sighting_of(nose: Vector, tail: Vector, track: Str = "a", frame: Int = 1) -> Sighting {

@@ -1,5 +1,5 @@
 import vectors { vec3 }
-import ./fixtures { pixels_of, plain_rig, side_on, sighting_of }
+import ./fixtures { is_in_both_frames, pixels_of, plain_rig, side_on, sighting_of, unlike_rigs }
 
 fn length_of(sighting: Sighting) -> F64 { pose(plain_rig, sighting, Tolerances {}).length_m() }
 
@@ -34,6 +34,31 @@ test "a bend is found whether it's across the image or toward the cameras" {
 test "a fish that's cut off in either frame is rejected" {
   expect length_of(side_on(0.6, x: each(0.31, -0.11))) fails :out_of_frame
   expect length_of(Sighting { ..side_on(0.6), tail: none }) fails :out_of_frame
+}
+
+test "with unlike cameras, each mark has to be in its own camera's frame" {
+  cameras = unlike_rigs[each(0..4)]
+  inside = vec3(0.101, 0.001, 1.0)
+  for x in -70..=70 by 2 {
+    for y in -60..=60 by 2 {
+      end = vec3(F64(x) / 100.0 + 0.0005, F64(y) / 100.0 + 0.0005, 1.0)
+      for (nose, tail) in [(end, inside), (inside, end)] {
+        seen = Sighting {
+          ..side_on(0.6),
+          nose: pixels_of(nose, cameras),
+          tail: pixels_of(tail, cameras),
+        }
+
+        if is_in_both_frames(end, cameras) {
+          expect pose(cameras, seen, Tolerances {})
+            .length_m()
+            .is_near((end - inside).length(), 1e-9)
+        } else {
+          expect pose(cameras, seen, Tolerances {}) fails :out_of_frame
+        }
+      }
+    }
+  }
 }
 
 test "a fish with an end outside the working distances is rejected" {

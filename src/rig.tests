@@ -1,7 +1,8 @@
 import random
-import ./fixtures { pixels_of, plain_camera, plain_rig, plain_rig_json }
+import ./fixtures { pixels_of, plain_camera, plain_rig, plain_rig_json, tall_camera }
 
 const lens = Camera { ..plain_camera, k1: 0.2, k2: -0.04, k3: 0.01, p1: 0.002, p2: -0.003 }
+const other_lens = Camera { ..tall_camera, k1: -0.1, k2: 0.03, k3: -0.005, p1: -0.001, p2: 0.004 }
 
 test "a disparity of 200 pixels is a meter away" {
   pixels = PixelPair { left: vec2(700.0, 450.0), right: vec2(500.0, 450.0) }
@@ -21,6 +22,18 @@ test "marks 20 rows apart are each about 10 pixels from the point" {
   expect plain_rig.triangulate(pixels) is some(found) and found.mismatch_px.is_near(10.0, 0.1)
 }
 
+// The lines of sight pass 2 cm apart, a meter away, so the point is 1 cm from each.
+test "the mismatch is that of the camera with the finer pixels, on either side" {
+  fine = Camera { ..plain_camera, fy: 2000.0 }
+  cameras = each(Rig { ..plain_rig, left: fine }, Rig { ..plain_rig, right: fine })
+  pixels = PixelPair {
+    left: pixels_of(vec3(0.1, 0.01, 1.0), cameras).left,
+    right: pixels_of(vec3(0.1, -0.01, 1.0), cameras).right,
+  }
+
+  expect cameras.triangulate(pixels) is some(found) and found.mismatch_px.is_near(20.0, 0.2)
+}
+
 test "distortion follows OpenCV's formula, worked by hand" {
   pixel = lens.project(vec3(0.8, 0.6, 2.0)) else panic("it's in front")
   expect (pixel - vec2(1017.8325, 714.436875)).length() < 1e-9
@@ -35,13 +48,13 @@ test "a point is found again through distorting lenses that are turned inward" (
   turned = Rig {
     ..plain_rig,
     left: lens,
-    right: lens,
+    right: each(lens, other_lens),
     rotation: [0.0, 0.1, 0.0],
     translation_m: [-0.2, 0.01, 0.02],
   }
 
   left = lens.project(point) else panic("it's in front")
-  right = lens.project(from_right) else panic("it's in front")
+  right = turned.right.project(from_right) else panic("it's in front")
   found = turned.triangulate(PixelPair { left, right }) else panic("the rays meet")
   expect (found.point - point).length() < 1e-8
   expect found.mismatch_px < 1e-6

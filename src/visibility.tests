@@ -1,5 +1,5 @@
 import vectors { vec3 }
-import ./fixtures { plain_camera, plain_rig }
+import ./fixtures { is_in_both_frames, plain_camera, plain_rig, unlike_rigs }
 import ./rig { Camera, Vector }
 
 fn fish(travel_m: F64, heading: Vector = vec3(1.0, 0.0, 0.0)) -> Fish {
@@ -21,6 +21,34 @@ test "in stills, the chance is the share of the view in which the fish fits" {
     diving_room = over_distances((width, height) => width * max(height - length, 0.0))
     expect level.chance(length).is_near(level_room / volume, 0.005)
     expect diving.chance(length).is_near(diving_room / volume, 0.005)
+  }
+}
+
+fn is_in_view(point: Vector, cameras: Rig) -> Bool {
+  cameras.near_m <= point.z <= cameras.far_m and is_in_both_frames(point, cameras)
+}
+
+// Places spread evenly through a box that holds the view. Steps of irrational size keep them from
+// lining up with its walls.
+fn places_in_view(cameras: Rig) -> List<Vector> {
+  List
+    .filled_by(60_000, n => {
+      parts = [0.8191725134, 0.6710436067, 0.5497004779].map(step => F64(n) * step % 1.0)
+      vec3(2.0 * parts[0] - 1.0, 2.0 * parts[1] - 1.0, parts[2] + 0.5)
+    })
+    .filter(place => is_in_view(place, cameras))
+}
+
+test "with unlike cameras, the chance is found by trying the fish all over the view" {
+  cameras = unlike_rigs[each(0..4)]
+  places = places_in_view(cameras)
+  for heading in [vec3(1.0, 0.0, 0.0), vec3(0.0, 1.0, 0.0), vec3(0.8, -0.48, 0.36)] {
+    stills = Visibility(cameras, [fish(0.0, heading)])
+    for length in [0.3, 0.6, 0.9] {
+      half = heading * (length / 2.0)
+      fits = places.count(at => is_in_view(at + half, cameras) and is_in_view(at - half, cameras))
+      expect stills.chance(length).is_near(F64(fits) / F64(places.size), 0.008)
+    }
   }
 }
 
