@@ -1,5 +1,5 @@
 // Turns one sighting into the pose of a fish, or says why it can't be trusted for a length.
-import ./rig { PixelPair, Positive, Rig, Vector }
+import ./rig { Camera, Pixel, PixelPair, Positive, Rig, Vector }
 import ./sightings { Sighting }
 
 pub table Rejection | description: Str {
@@ -49,8 +49,53 @@ fn locate(rig: Rig, marked: PixelPair?, tolerances: Tolerances) -> Vector {
   found.point
 }
 
+// The rules for a sighting, as the claims use them. They take triangulation as given.
+
+spec fn is_in_frame(camera: Camera, pixel: Pixel) -> Bool {
+  0.0 <= pixel.x <= F64(camera.width) and 0.0 <= pixel.y <= F64(camera.height)
+}
+
+// Where a mark is, if it's in both frames and the cameras agree on it.
+spec fn agreed_point(rig: Rig, marked: PixelPair?, tolerances: Tolerances) -> Vector? {
+  pixels = try marked
+  found = try rig.triangulate(pixels)
+  is_seen = is_in_frame(rig.left, pixels.left) and is_in_frame(rig.right, pixels.right)
+  if is_seen and found.mismatch_px <= tolerances.mismatch_px { found.point } else { none }
+}
+
+spec fn is_measurable(rig: Rig, nose: Vector, tail: Vector) -> Bool {
+  0.0 < (nose - tail).length() < F64.infinity()
+    and rig.near_m <= nose.z <= rig.far_m
+    and rig.near_m <= tail.z <= rig.far_m
+}
+
+spec fn is_side_on(body: Vector, tolerances: Tolerances) -> Bool {
+  body.z.abs().atan2(body.xy().length()).to_degrees() <= tolerances.angle_degrees
+}
+
+spec fn is_straight(body: Vector, to_mid: Vector, tolerances: Tolerances) -> Bool {
+  100.0 * to_mid.cross(body).length() / body.length_squared() <= F64(tolerances.bend_percent)
+}
+
+// The pose of a sighting that's well marked, in range, side-on and straight, and none for any
+// other.
+pub spec fn good_pose(rig: Rig, sighting: Sighting, tolerances: Tolerances) -> Pose? {
+  nose = try agreed_point(rig, sighting.nose, tolerances)
+  tail = try agreed_point(rig, sighting.tail, tolerances)
+  if not (is_measurable(rig, nose, tail) and is_side_on(nose - tail, tolerances)) { return none }
+  if sighting.mid is none { return Pose { nose, tail, mid: none } }
+  mid = try agreed_point(rig, sighting.mid, tolerances)
+  if is_straight(nose - tail, mid - tail, tolerances) { Pose { nose, tail, mid } } else { none }
+}
+
 // Fails with the first Rejection that applies. Each test is written so that a NaN fails it.
 pub fn pose(rig: Rig, sighting: Sighting, tolerances: Tolerances) -> Pose {
+  // Every good sighting gives its pose, and no other gives any.
+  claim match good_pose(rig, sighting, tolerances) {
+    some(good) => succeeds and identical(result, good)
+    none => fails
+  }
+
   found = Pose {
     nose: locate(rig, sighting.nose, tolerances),
     tail: locate(rig, sighting.tail, tolerances),
