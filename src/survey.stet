@@ -1,6 +1,6 @@
 // Combines the sightings of each track into one measured fish.
 import sorted
-import ./measure { Pose, Rejection, Tolerances }
+import ./measure { Percent, Pose, Rejection, Tolerances, good_pose }
 import ./rig { Rig, Vector }
 import ./sightings { Sighting }
 
@@ -20,15 +20,69 @@ pub type Survey { pub readonly fish: List<Fish>, pub readonly rejections: List<R
     every j in 0..i { @fish[i].track != @fish[j].track }
   }
 
+// The good poses that aren't much shorter than the upper median of them all.
+spec fn full_length(good: [Pose], tolerances: Tolerances) -> [Pose] {
+  if good.is_empty() { return [] }
+  least_m = upper_median_m(good) * (1.0 - F64(tolerances.shortfall_percent) / 100.0)
+  good.filter(pose => pose.length_m() >= least_m)
+}
+
+// The poses that a track's length may come from.
+spec fn trusted(rig: Rig, track: [Sighting], tolerances: Tolerances) -> [Pose] {
+  in_order = in_frame_order(track)
+  full_length(in_order.filter_map(sighting => good_pose(rig, sighting, tolerances)), tolerances)
+}
+
+spec fn Fish.is_measured_from(self, poses: [Pose]) -> Bool {
+  0 < poses.size
+    and @frames == poses.size
+    and identical(@length_m, median(poses.map(pose => pose.length_m())))
+}
+
 pub fn Survey.new(rig: Rig, sightings: [Sighting], tolerances: Tolerances) -> Survey {
   // Every sighting is either used or rejected.
   claim result.fish.sum(fish => fish.frames) + result.rejections.size == sightings.size
+
+  // A length comes from all of its track's trusted poses, and from nothing else.
+  claim every fish in result.fish {
+    fish.is_measured_from(
+      trusted(rig, sightings.filter(seen => seen.track == fish.track), tolerances)
+    )
+  }
+
+  // A track gives a fish if it has a good sighting, and never otherwise.
+  claim every seen in sightings {
+    if good_pose(rig, seen, tolerances) is not none {
+      result.fish.any(fish => fish.track == seen.track)
+    }
+  }
+
+  claim every fish in result.fish {
+    sightings.any(seen => seen.track == fish.track and good_pose(rig, seen, tolerances) is not none)
+  }
 
   tracks = sightings.group_by(sighting => sighting.track)
   proof sum_by_groups(sightings, sighting => sighting.track, tracks, _ => 1)
   var fish = List<Fish>(), rejections = List<Rejection>()
   for name, track in tracks {
     invariant every one in fish { not _rest.has(one.track) }
+    invariant every one in fish {
+      one.is_measured_from(
+        trusted(rig, sightings.filter(seen => seen.track == one.track), tolerances)
+      )
+    }
+
+    invariant every seen in sightings {
+      if good_pose(rig, seen, tolerances) is not none {
+        _rest.has(seen.track) or fish.any(one => one.track == seen.track)
+      }
+    }
+
+    invariant every one in fish {
+      sightings.any(
+        seen => seen.track == one.track and good_pose(rig, seen, tolerances) is not none
+      )
+    }
 
     invariant fish.sum(one => one.frames)
         + rejections.size
@@ -42,6 +96,10 @@ pub fn Survey.new(rig: Rig, sightings: [Sighting], tolerances: Tolerances) -> Su
   Survey { fish, rejections }
 }
 
+fn in_frame_order(track: [Sighting]) -> List<Sighting> {
+  track.sorted_by(sighting => sighting.frame)
+}
+
 // Returns a track's good poses in the order of their frames, and adds a reason for each other one.
 fn usable_poses(
   rig: Rig,
@@ -50,12 +108,19 @@ fn usable_poses(
   edit rejections: List<Rejection>,
 ) -> List<Pose> {
   claim result.size + rejections.size == track.size + old rejections.size
+  claim identical(result, trusted(rig, track, tolerances))
+  claim result.is_empty() == track.all(seen => good_pose(rig, seen, tolerances) is none)
 
+  in_order = in_frame_order(track)
   var poses = List<Pose>()
-  for sighting in track.sorted_by(sighting => sighting.frame) {
+  for at, sighting in in_order {
+    invariant identical(poses, in_order[..at].filter_map(seen => good_pose(rig, seen, tolerances)))
+
     poses.push(measure.pose(rig, sighting, tolerances)) catch reason { rejections.push(reason) }
   }
 
+  prove every pose in poses { 0.0 < pose.length_m() < F64.infinity() }
+  prove poses.is_empty() == in_order.all(seen => good_pose(rig, seen, tolerances) is none)
   straight = without_short_poses(poses, tolerances)
   rejections.grow_by(poses.size - straight.size, :bent)
   straight
@@ -64,15 +129,32 @@ fn usable_poses(
 // Bending brings the nose and tail closer, so a pose that's much shorter than the rest of its track
 // is bent. The yardstick is the upper median and not the longest, which one bad mark would set.
 fn without_short_poses(poses: [Pose], tolerances: Tolerances) -> List<Pose> {
+  claim identical(result, full_length(poses, tolerances))
+  claim if every pose in poses { 0.0 < pose.length_m() < F64.infinity() } {
+    result.is_empty() == poses.is_empty()
+  }
+
   if poses.is_empty() { return [] }
-  typical_m = poses.sorted_by(pose => pose.length_m())[poses.size / 2].length_m()
+  typical_m = upper_median_m(poses)
   shortest_m = typical_m * (1.0 - F64(tolerances.shortfall_percent) / 100.0)
+  proof typical_is_long_enough(typical_m, tolerances.shortfall_percent)
   poses.filter(pose => pose.length_m() >= shortest_m)
+}
+
+fn upper_median_m(poses: [Pose]) -> F64 {
+  require not poses.is_empty()
+  claim any pose in poses { identical(pose.length_m(), result) }
+
+  poses.sorted_by(pose => pose.length_m())[poses.size / 2].length_m()
+}
+
+proof fn typical_is_long_enough(length_m: F64, shortfall: Percent) {
+  claim if 0.0 < length_m < F64.infinity() { length_m >= length_m * (1.0 - F64(shortfall) / 100.0) }
 }
 
 fn combine(track: Str, poses: [Pose]) -> Fish {
   require not poses.is_empty()
-  claim result.track == track and result.frames == poses.size
+  claim result.track == track and result.is_measured_from(poses)
 
   middle = poses[poses.size / 2]
   Fish {

@@ -69,3 +69,37 @@ test "each fish that's seen well counts once, however its rows are mixed" (
   expect found.rejections.count(reason => reason is :angled) == rows.count(row => row.1 is :head_on)
   expect found.rejections.size == rows.count(row => row.1 is not :straight)
 }
+
+// Lengths from 501 to 711 mm, of which none is exactly 5% shorter than another.
+type Notch = Int where 0 <= it <= 30
+type Posture = level | arched | turned
+
+fn posed(length_m: F64, posture: Posture, frame: Int) -> Sighting {
+  center = vec3(0.1, 0.0, 1.0)
+  half = length_m / 2.0 * if posture is :turned { vec3(0.8, 0.0, 0.6) } else { vec3(1.0, 0.0, 0.0) }
+  bulge = vec3(0.0, if posture is :arched { 0.1 } else { 0.0 }, 0.0)
+  Sighting {
+    ..sighting_of(center + half, center - half, "a", frame),
+    mid: pixels_of(center + bulge),
+  }
+}
+
+// The claims share the two medians with the code, so this works them out in whole millimeters.
+test "a track's length is the median of its straight, side-on frames" (
+  rows: List<(Notch, Posture)>,
+) {
+  found = survey_of(
+    List.filled_by(rows.size, at => posed(F64(501 + 7 * rows[at].0) / 1000.0, rows[at].1, at))
+  )
+  good = rows.filter(row => row.1 is :level).map(row => 501 + 7 * row.0).sorted()
+  kept = good.filter(mm => 100 * mm >= 95 * good[good.size / 2])
+  expect found.rejections.count(reason => reason is :angled) == rows.count(row => row.1 is :turned)
+  expect found.rejections.count(reason => reason is :bent)
+    == rows.count(row => row.1 is :arched) + good.size - kept.size
+
+  expect found.fish.size == min(good.size, 1)
+  for fish in found.fish {
+    middle_two = kept[(kept.size - 1) / 2] + kept[kept.size / 2]
+    expect fish.length_m.is_near(F64(middle_two) / 2000.0, 1e-9) and fish.frames == kept.size
+  }
+}
