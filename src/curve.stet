@@ -37,6 +37,21 @@ pub fn parse(text: Str) -> Curve {
 }
 
 pub fn fit(samples: [Sample]) -> Curve {
+  // The range runs from the shortest hand-weighed fish to the longest.
+  claim if succeeds {
+    any shortest in samples {
+      result.shortest_m == shortest.length_cm / 100.0
+        and every other in samples { shortest.length_cm <= other.length_cm }
+    }
+  }
+
+  claim if succeeds {
+    any longest in samples {
+      result.longest_m == longest.length_cm / 100.0
+        and every other in samples { other.length_cm <= longest.length_cm }
+    }
+  }
+
   // Two fish would give a curve, but no measure of how wrong it might be.
   if samples.size < 3 { fail FitProblem.too_few_samples }
   by_length = samples.sorted_by(sample => sample.length_cm)

@@ -22,6 +22,33 @@ test "the range includes the shortest and the longest hand-weighed fish" {
   expect not curve.covers(each(0.499, 1.001, F64.nan()))
 }
 
+type Millimeters = Int where 200 <= it <= 1200
+
+test "a length is in range if some hand-weighed fish is no longer, and some no shorter" (
+  first: Millimeters,
+  second: Millimeters,
+  third: Millimeters,
+  rest: List<Millimeters>,
+) {
+  lengths = [first, second, third] + rest
+  rows = lengths.map(mm => "{mm / 10}.{mm % 10},{F64(mm).powi(3) / 1e8}").join(" ")
+  if lengths.all(mm => mm == first) {
+    expect fitted(rows) fails FitProblem.one_length
+    return
+  }
+
+  curve = fitted(rows)
+  for mm in 199..=1201 {
+    is_inside = lengths.any(other => other <= mm) and lengths.any(other => other >= mm)
+    for error in [-0.49, 0.0, 0.49] { expect curve.covers((F64(mm) + error) / 1000.0) == is_inside }
+  }
+}
+
+test "the range doesn't follow the weights, when a short fish is plump and a long one thin" {
+  curve = fitted("55,1.3 80,5.0 50,1.4 75,5.2 60,2.2")
+  expect (curve.shortest_m, curve.longest_m) == (0.5, 0.8)
+}
+
 test "samples that can't give a curve are refused" {
   expect fitted(each("", "50,1 60,2")) fails FitProblem.too_few_samples
   expect fitted("50,1 50,2 50,3") fails FitProblem.one_length
