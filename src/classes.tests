@@ -22,6 +22,16 @@ test "thirds of a stock add up, and a tie goes to the lighter class" {
   expect counts_of(pen, Int.max_value()).sum() == Int.max_value()
 }
 
+test "the classes go by each fish's share, and so does the width of their intervals" {
+  light = Member { length_m: 0.6, share: 0.1 }
+  heavy = Member { length_m: 0.8, share: 0.3 }
+  pen = Population { members: [light, light, light, light, heavy, heavy], curve: cube_law }
+  expect counts_of(pen, 1000) == [400, 0, 600]
+
+  // These six tell as much as 1 / 0.22 equal fish, and Wilson's limit for none of those is 45.8%.
+  expect divide(pen, three_and_four, 1000)[1].most == 458
+}
+
 test "a fish on a boundary is in the heavier class" {
   expect counts_of(
     pen_of([2.999, 3.0, 4.0, 4.0], Curve { ..cube_law, scatter: each(0.0, 1e-15) }),

@@ -86,7 +86,7 @@ fn centered(values: [F64]) -> (F64, List<F64>) {
   (mean, values.map(value => value - mean))
 }
 
-fn millimeters(length_m: F64) -> F64 { (length_m * 1000.0).round() }
+pub fn millimeters(length_m: F64) -> F64 { (length_m * 1000.0).round() }
 
 // Whether a length is in the hand-weighed range, to the millimeter that lengths are printed in.
 pub fn Curve.covers(self, length_m: F64) -> Bool {

@@ -1,4 +1,5 @@
-import ./fixtures { cube_law, plain_rig, side_on }
+import vectors { vec3 }
+import ./fixtures { cube_law, plain_rig, side_on, unlike_rigs }
 import ./measure { Tolerances }
 import ./survey { Survey }
 
@@ -36,4 +37,82 @@ test "the curve's margin grows away from the hand-weighed fish" {
 test "a scale error of 1% is 3% in weight" {
   pen = small_and_large(Rig { ..plain_rig, scale_error_percent: 1.0 })
   expect pen.margins().calibration.is_near(0.03, 0.0002)
+}
+
+// A fish that's followed for up to 8 frames, at up to 30 cm a frame, on any heading.
+data Swimmer { length_cm: Centimeters, frames: Frames, step_cm: Step, heading: Turn }
+type Centimeters = Int where 20 <= it <= 160
+type Frames = Int where 1 <= it <= 8
+type Step = Int where 0 <= it <= 30
+type Turn = Int where 0 <= it <= 11
+type RigNumber = Int where 0 <= it <= 4
+
+fn shoal_of(swimmers: [Swimmer]) -> List<Fish> {
+  List.filled_by(swimmers.size, at => {
+    one = swimmers[at]
+    slope = F64(30 * one.heading).to_radians()
+    Fish {
+      track: "{at}",
+      length_m: F64(one.length_cm) / 100.0,
+      frames: one.frames,
+      heading: vec3(0.96 * slope.cos(), 0.96 * slope.sin(), 0.28),
+      travel_m: if one.frames > 1 { F64(one.frames * one.step_cm) / 100.0 } else { 0.0 },
+      is_bend_checked: true,
+    }
+  })
+}
+
+test "a longer fish never has a smaller share, so correcting never makes the pen lighter" (
+  first: Swimmer,
+  second: Swimmer,
+  rest: List<Swimmer>,
+  rig_number: RigNumber,
+) {
+  cameras = unlike_rigs.get(rig_number) else plain_rig
+  fish = shoal_of([first, second] + rest)
+  pen = Population(cameras, fish, cube_law)
+  expect pen.members.map(member => member.length_m)
+    == fish.map(one => one.length_m).sorted_by(m => m)
+  expect math.sum_of(pen.members, member => member.share).is_near(1.0, 1e-12)
+  for one in pen.members {
+    expect one.share > 0.0
+    expect pen.members.all(other => other.length_m < one.length_m or other.share >= one.share)
+  }
+
+  expect pen.mean_kg() >= pen.uncorrected_mean_kg() - 1e-12
+  expect Population(cameras, fish.reversed(), cube_law) == pen
+}
+
+// Generated shoals seldom have two lengths close together, where a small dip would show.
+test "in video, the shares rise with every millimeter, however long each fish was followed" {
+  step_m = each(0.02, 0.12, 0.4)
+  fish = List.filled_by(1400, n => Fish {
+    track: "{n}",
+    length_m: F64(200 + n) / 1000.0,
+    frames: 2 + n % 3,
+    heading: vec3(1.0, 0.0, 0.0),
+    travel_m: step_m * F64(2 + n % 3),
+    is_bend_checked: true,
+  })
+
+  members = Population(unlike_rigs[each(0..4)], fish, cube_law).members
+  for at in 1..members.size { expect members[at - 1].share <= members[at].share }
+  expect members[0].share < members[600].share
+}
+
+test "the mean and the extrapolated part are made from those shares" (
+  first: Swimmer,
+  second: Swimmer,
+  rest: List<Swimmer>,
+) {
+  pen = Population(plain_rig, shoal_of([first, second] + rest), cube_law)
+  var all_kg = 0.0, outside_kg = 0.0
+  for member in pen.members {
+    kg = member.share * 10.0 * member.length_m.powi(3)
+    all_kg += kg
+    if member.length_m < 0.495 or member.length_m > 0.805 { outside_kg += kg }
+  }
+
+  expect pen.mean_kg().is_near(all_kg, 1e-9)
+  expect pen.extrapolated_percent().is_near(100.0 * outside_kg / all_kg, 1e-9)
 }

@@ -3,7 +3,7 @@ import csv
 import printf
 import unicode
 import ./classes { Kilograms, SizeClass, short_text }
-import ./curve { Curve }
+import ./curve { Curve, millimeters }
 import ./estimate { Estimate, Figure, Standards, Withheld }
 import ./measure { Rejection }
 import ./population { Margins }
@@ -122,4 +122,5 @@ fn percent(fraction: F64) -> Text { "{(fraction * 100.0).to_fixed(1)}%" }
 
 fn line(label: Str, value: Str) -> Text { "{label.pad_end(15)}{value}\n" }
 
-fn centimeters(length_m: F64) -> Text { (length_m * 100.0).to_fixed(1) }
+// This rounds as the hand-weighed range does, so that a length printed inside it is inside it.
+fn centimeters(length_m: F64) -> Text { (millimeters(length_m) / 10.0).to_fixed(1) }

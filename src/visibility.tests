@@ -82,11 +82,13 @@ test "a longer fish never counts for less" (
   turn: Tenths,
   yaw: Tenths,
   travel: Tenths,
+  frames: Tenths,
 ) {
   camera = Camera { ..plain_camera, k1: F64(distortion) / 10.0 }
   cameras = Rig { ..plain_rig, left: camera, right: camera, rotation: [0.0, F64(turn) / 10.0, 0.0] }
   heading = vec3(F64(yaw).cos(), 0.0, F64(yaw).sin())
-  visibility = Visibility(cameras, [fish(F64(travel.abs()) / 10.0, heading)])
+  followed = Fish { ..fish(F64(travel.abs()) / 10.0, heading), frames: 1 + frames.abs() }
+  visibility = Visibility(cameras, [followed])
   for cm in 1..250 {
     shorter = visibility.weighting(F64(cm) / 100.0)
     expect 0.0 < shorter <= visibility.weighting(F64(cm + 1) / 100.0) <= 100.0

@@ -1,0 +1,13 @@
+import ./curve { Sample }
+
+test "the range that's printed is the one that fish are judged by, even for half millimeters" {
+  for mm in 400..600 {
+    fitted = curve.fit([
+      Sample { length_cm: (F64(mm) + 0.5) / 10.0, weight_kg: 1.0 },
+      Sample { length_cm: 70.0, weight_kg: 3.0 },
+      Sample { length_cm: 80.0, weight_kg: 5.0 },
+    ])
+    printed_cm = centimeters(fitted.shortest_m).to_float() else panic("it's a number")
+    expect fitted.covers(printed_cm / 100.0) and not fitted.covers((printed_cm - 0.1) / 100.0)
+  }
+}
