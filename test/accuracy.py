@@ -1,49 +1,96 @@
 #!/usr/bin/env python3
-"""Checks the built program, $PROGRAM, against simulated pens whose true weights are known."""
+"""Checks the built program, $PROGRAM, against simulated pens whose true weights are known.
+
+The pass marks leave room for chance, so the seed shouldn't matter. To see whether a failure is
+chance all the same, give another seed as an argument.
+"""
 import os
+import random
 import re
 import subprocess
-from math import log
+import sys
+from collections import namedtuple
+from concurrent.futures import ProcessPoolExecutor
+from math import log, sqrt
+from pathlib import Path
+from statistics import fmean
 
-from simulated_pen import LOG_WEIGHT, TRUE_MEAN_KG, write_survey
+from simulated_pen import LOG_WEIGHT, TRUE_MEAN_KG, UNLIKE_RIG, film, weigh, write_survey
 
+PROGRAM = os.path.abspath(os.environ["PROGRAM"])
+FOLDER = Path.cwd()
 STOCK = 100_000
 
+LIGHTER = [0] + [LOG_WEIGHT.cdf(log(kg)) for kg in range(1, 9)] + [1]
+TRUE_COUNTS = [round(STOCK * (below - start)) for start, below in zip(LIGHTER, LIGHTER[1:])]
 
-def estimate():
-    """Returns (mean, low, high), the uncorrected mean, and each class's (count, fewest, most)."""
-    arguments = f"estimate sightings.csv --rig rig.json --samples samples.csv --stock {STOCK}"
-    report = subprocess.check_output([os.environ["PROGRAM"], *arguments.split()], text=True)
+Figure = namedtuple("Figure", "best low high")
+Report = namedtuple("Report", "mean uncorrected classes")
+
+
+def estimate(samples, tracks, options=""):
+    write_survey(UNLIKE_RIG, samples, tracks)
+    arguments = f"sightings.csv --rig rig.json --samples samples.csv --stock {STOCK} {options}"
+    report = subprocess.check_output([PROGRAM, "estimate", *arguments.split()], text=True)
     mean = re.search(r"Mean weight +(\S+) kg \(95% interval (\S+) to (\S+)\)", report).groups()
     uncorrected = re.search(r"(\S+) kg before", report)[1]
-    classes = re.findall(r"% +(\d+) +(\d+) to (\d+)\n", report.replace(",", ""))
-    return [*map(float, mean)], float(uncorrected), [[*map(int, row)] for row in classes]
+    rows = re.findall(r"% +(\d+) +(\d+) to (\d+)\n", report.replace(",", ""))
+    classes = [Figure(*map(int, row)) for row in rows]
+    assert len(classes) == len(TRUE_COUNTS) and sum(count.best for count in classes) == STOCK
+    return Report(Figure(*map(float, mean)), float(uncorrected), classes)
 
 
-def check_a_large_survey_finds_the_truth(is_video):
-    write_survey(seed=1, tracks=12_000, samples=5_000, is_video=is_video)
-    (mean, _, _), uncorrected, classes = estimate()
-    print(f"video: {is_video}, true: {TRUE_MEAN_KG:.3f}, found: {mean}, uncorrected: {uncorrected}")
-    assert abs(mean / TRUE_MEAN_KG - 1) < 0.01
-    assert is_video or uncorrected / TRUE_MEAN_KG < 0.975
-
-    lighter = [0] + [LOG_WEIGHT.cdf(log(kg)) for kg in range(1, 9)] + [1]
-    assert sum(count for count, _, _ in classes) == STOCK
-    for at, (count, _, _) in enumerate(classes):
-        assert abs(count / STOCK - (lighter[at + 1] - lighter[at])) < 0.015
+def check_a_large_survey_finds_the_truth(name, report, is_video):
+    print(f"{name}: true {TRUE_MEAN_KG:.3f}, found {report.mean.best}, "
+          f"uncorrected {report.uncorrected}")
+    assert abs(report.mean.best / TRUE_MEAN_KG - 1) < 0.01
+    assert is_video or report.uncorrected / TRUE_MEAN_KG < 0.975
+    for count, truth in zip(report.classes, TRUE_COUNTS):
+        assert abs(count.best - truth) / STOCK < 0.015
 
 
-def check_the_interval_usually_holds_the_truth(is_video, surveys=60):
-    hits = 0
-    for seed in range(surveys):
-        write_survey(seed, tracks=220, samples=150, is_video=is_video)
-        (_, low, high), _, _ = estimate()
-        hits += low <= TRUE_MEAN_KG <= high
-    print(f"video: {is_video}, the interval held in {hits} of {surveys} surveys")
-    assert hits >= 0.88 * surveys  # A true 95% interval does worse for 1 set of seeds in 100.
+def check_an_interval(name, figures, truth, widest):
+    """`widest` limits its width, as a multiple of the width that the actual errors call for."""
+    held = fmean(figure.low <= truth <= figure.high for figure in figures)
+    print(f"{name}: held the truth in {held:.1%} of surveys")
+    assert held >= 0.9  # A true 95% interval is over four standard errors above this.
+    if widest:
+        needed = 2 * 1.96 * sqrt(fmean((figure.best - truth) ** 2 for figure in figures))
+        width = fmean(figure.high - figure.low for figure in figures) / needed
+        print(f"{name}: {width:.2f} times as wide as it needs to be")
+        assert width <= widest
+
+
+def check_the_intervals_hold_the_truth(name, reports):
+    check_an_interval(f"{name}, mean", [report.mean for report in reports], TRUE_MEAN_KG, 1.25)
+    for at, truth in enumerate(TRUE_COUNTS):
+        # A class that's nearly empty has to allow for fish that weren't seen, so it's always wide.
+        widest = 1.7 if truth > 0.03 * STOCK else None
+        counts = [report.classes[at] for report in reports]
+        check_an_interval(f"{name}, class from {at} kg", counts, truth, widest)
+
+
+def check(is_video, seed):
+    name = "video" if is_video else "stills"
+    os.makedirs(FOLDER / name, exist_ok=True)
+    os.chdir(FOLDER / name)
+    rng = random.Random(seed)
+    filmed = film(rng, UNLIKE_RIG, 12_000, is_video)
+    check_a_large_survey_finds_the_truth(name, estimate(weigh(rng, 5_000), filmed), is_video)
+
+    # Filming is slow, so each small survey draws its fish from the large one's. Now and then one
+    # would rightly be withheld for its hand-weighed range, so those limits are lifted.
+    def surveys(count, samples, tracks):
+        options = "--max-outside 100 --max-extrapolated 100"
+        return [estimate(weigh(rng, samples), rng.choices(filmed, k=tracks), options)
+                for _ in range(count)]
+
+    # In the first, most of the error is from which fish were filmed. In the second, it's the curve's.
+    check_the_intervals_hold_the_truth(f"{name}, few filmed", surveys(1000, samples=150, tracks=220))
+    check_the_intervals_hold_the_truth(f"{name}, few weighed", surveys(400, samples=12, tracks=800))
 
 
 if __name__ == "__main__":
-    for video in (False, True):
-        check_a_large_survey_finds_the_truth(video)
-        check_the_interval_usually_holds_the_truth(video)
+    seed = int(sys.argv[1]) if sys.argv[1:] else 1
+    with ProcessPoolExecutor(2) as pool:
+        list(pool.map(check, [False, True], [seed, seed]))

@@ -12,6 +12,8 @@ CAMERA = dict(width=1280, height=960, fx=1200, fy=1200, cx=645, cy=475, k1=0.12,
 TOE_IN, BASELINE = 0.06, 0.25
 RIG = dict(left=CAMERA, right=CAMERA, rotation=[0, TOE_IN, 0], translation_m=[-BASELINE, 0, 0],
            near_m=0.6, far_m=1.6)
+OTHER_CAMERA = dict(width=1400, height=900, fx=1260, fy=1245, cx=670, cy=465, k1=0.05, p1=-0.002)
+UNLIKE_RIG = dict(RIG, right=OTHER_CAMERA)
 CENTER, REACH = (0.1, 0, 1.2), 1.25  # a ball that holds the whole view
 
 LOG_LENGTH = NormalDist(log(0.68), 0.09)
@@ -31,31 +33,31 @@ def moved(point, direction, distance):
     return [p + d * distance for p, d in zip(point, direction)]
 
 
-def pixel(x, y, z):
-    """Where a camera sees a point in its own axes, or None if it's out of frame."""
+def pixel(c, x, y, z):
+    """Where the camera c sees a point in its own axes, or None if it's out of frame."""
     if z <= 0:
         return None
-    c, x, y = CAMERA, x / z, y / z
+    x, y = x / z, y / z
     r2 = x * x + y * y
     u = c["cx"] + c["fx"] * (x * (1 + c["k1"] * r2) + 2 * c["p1"] * x * y)
     v = c["cy"] + c["fy"] * (y * (1 + c["k1"] * r2) + c["p1"] * (r2 + 2 * y * y))
     return [u, v] if 0 <= u <= c["width"] and 0 <= v <= c["height"] else None
 
 
-def marks(rng, points):
+def marks(rng, rig, points):
     """The tracker's noisy pixels for these points, or None unless both cameras see them all."""
     seen = []
     for x, y, z in points:
-        left = pixel(x, y, z)
-        right = left and pixel(cos(TOE_IN) * x + sin(TOE_IN) * z - BASELINE, y,
+        left = pixel(rig["left"], x, y, z)
+        right = left and pixel(rig["right"], cos(TOE_IN) * x + sin(TOE_IN) * z - BASELINE, y,
                                cos(TOE_IN) * z - sin(TOE_IN) * x)
-        if not right or z > RIG["far_m"] + 0.05:
+        if not right or z > rig["far_m"] + 0.05:
             return None
         seen += left + right
     return [value + rng.gauss(0, 0.7) for value in seen]
 
 
-def film_one_fish(rng, is_video):
+def film_one_fish(rng, rig, is_video):
     """Yields the marks in each frame that the fish is in. In video, it swims right past."""
     length = draw_length(rng)
     yaw, pitch = radians(rng.gauss(0, 20)), radians(rng.gauss(0, 8))
@@ -69,35 +71,47 @@ def film_one_fish(rng, is_video):
         middle = moved(path, ahead, along)
         bulge = rng.uniform(0.15, 0.22) if rng.random() < 0.1 else 0
         half = length * (1 - 8 / 3 * bulge**2) / 2
-        seen = marks(rng, [moved(middle, ahead, half), moved(middle, ahead, -half),
-                           moved(middle, aside, bulge * length)])
+        seen = marks(rng, rig, [moved(middle, ahead, half), moved(middle, ahead, -half),
+                                moved(middle, aside, bulge * length)])
         if seen:
             yield seen
         along += step
 
 
-def write_survey(seed, tracks, samples, is_video):
-    rng = random.Random(seed)
+def film(rng, rig, count, is_video):
+    """Returns the tracks of `count` fish that were seen, with a line of pixels for each frame."""
+    tracks = []
+    while len(tracks) < count:
+        if frames := list(film_one_fish(rng, rig, is_video)):
+            tracks.append([",".join(f"{value:.1f}" for value in seen) for seen in frames])
+    return tracks
+
+
+def weigh(rng, count):
+    """Returns a line of the samples file for each of `count` fish."""
+    samples = []
+    for _ in range(count):
+        length = draw_length(rng)
+        weight = KG_AT_ONE_METER * length**EXPONENT * exp(rng.gauss(0, SCATTER))
+        samples.append(f"{length * 100:.1f},{weight:.2f}")
+    return samples
+
+
+def write_survey(rig, samples, tracks):
     with open("rig.json", "w") as out:
-        fields = ",\n".join(f'  "{name}": {json.dumps(value)}' for name, value in RIG.items())
+        fields = ",\n".join(f'  "{name}": {json.dumps(value)}' for name, value in rig.items())
         print("{\n" + fields + "\n}", file=out)
 
     with open("samples.csv", "w") as out:
-        print("length_cm,weight_kg", file=out)
-        for _ in range(samples):
-            length = draw_length(rng)
-            weight = KG_AT_ONE_METER * length**EXPONENT * exp(rng.gauss(0, SCATTER))
-            print(f"{length * 100:.1f},{weight:.2f}", file=out)
+        print("length_cm,weight_kg", *samples, sep="\n", file=out)
 
     with open("sightings.csv", "w") as out:
         print("track", "frame", *COLUMNS, sep=",", file=out)
-        for track in range(1, tracks + 1):
-            frames = []
-            while not frames:
-                frames = list(film_one_fish(rng, is_video))
-            for frame, seen in enumerate(frames, start=10 * track):
-                print(track, frame, *(f"{value:.1f}" for value in seen), sep=",", file=out)
+        for track, frames in enumerate(tracks, start=1):
+            for frame, pixels in enumerate(frames, start=10 * track):
+                out.write(f"{track},{frame},{pixels}\n")
 
 
 if __name__ == "__main__":
-    write_survey(seed=1, tracks=150, samples=60, is_video=True)
+    rng = random.Random(1)
+    write_survey(RIG, weigh(rng, 60), film(rng, RIG, 150, is_video=True))
