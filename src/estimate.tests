@@ -23,6 +23,16 @@ test "a pen of identical fish weighs their number times one's weight" {
   expect found.classes.map(class => class.count) == [0, 50_000, 0]
 }
 
+// By hand, the rig has room 0.4817 for a fish of 1.25 kg and 0.2726 for one of 5.12 kg, so the
+// large ones are 63.9% of this pen.
+test "the mean, the biomass and the classes all make up for the large fish that didn't fit" {
+  found = estimate_of(shoal(50, 0.5) + shoal(50, 0.8), stock: 1000)
+  expect found.uncorrected_mean_kg.is_near(3.185, 1e-9)
+  expect (found.mean.best.units - 3722).abs() <= 12
+  expect (found.biomass.best.units - 3_722_000).abs() <= 12_000
+  expect (found.classes[2].count - 639).abs() <= 3
+}
+
 test "too few fish give no biomass, however many frames they're in" {
   expect estimate_of(shoal(each(0, 1, 99), 0.6)) fails :too_few_fish
   expect estimate_of(List.filled_by(500, frame => side_on(0.6, "a", frame))) fails :too_few_fish

@@ -58,16 +58,17 @@ pub const plain_rig_json = """
   }
   """
 
-fn pinhole(camera: Camera, x: F64, y: F64, z: F64) -> Pixel {
-  vec2(camera.cx + camera.fx * x / z, camera.cy + camera.fy * y / z)
+fn pixel_in(camera: Camera, x: F64, y: F64, z: F64) -> Pixel {
+  stretch = 1.0 + camera.k1 * (x * x + y * y) / (z * z)
+  vec2(camera.cx + camera.fx * x / z * stretch, camera.cy + camera.fy * y / z * stretch)
 }
 
-// The rig has to be free of distortion, and may only be turned about the vertical.
+// The rig's only distortion may be k1, and it may only be turned about the vertical.
 pub fn pixels_of(point: Vector, rig: Rig = plain_rig) -> PixelPair {
   (sin, cos) = (rig.rotation[1].sin(), rig.rotation[1].cos())
   PixelPair {
-    left: pinhole(rig.left, point.x, point.y, point.z),
-    right: pinhole(
+    left: pixel_in(rig.left, point.x, point.y, point.z),
+    right: pixel_in(
       rig.right,
       cos * point.x + sin * point.z + rig.translation_m[0],
       point.y + rig.translation_m[1],

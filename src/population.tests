@@ -116,3 +116,10 @@ test "the mean and the extrapolated part are made from those shares" (
   expect pen.mean_kg().is_near(all_kg, 1e-9)
   expect pen.extrapolated_percent().is_near(100.0 * outside_kg / all_kg, 1e-9)
 }
+
+test "a measured fish that hardly ever fits shows that the view is too small" {
+  usual = Swimmer { length_cm: 60, frames: 1, step_cm: 0, heading: 0 }
+  length_cm: Centimeters = each(120, 155)
+  pen = Population(plain_rig, shoal_of([Swimmer { ..usual, length_cm }, usual]), cube_law)
+  expect pen.is_view_too_small == (length_cm == 155)
+}

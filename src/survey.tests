@@ -36,6 +36,12 @@ test "travel follows the frames, and not the order of the rows" {
   expect (fish.heading - vec3(1.0, 0.0, 0.0)).length() < 1e-9
 }
 
+test "a fish heads the way that it does in the middle of its track" {
+  diving = sighting_of(vec3(0.25, 0.2, 1.0), vec3(-0.05, -0.2, 1.0), "a", 2)
+  fish = survey_of([diving, side_on(0.5, "a", 1), side_on(0.5, "a", 3)]).fish[0]
+  expect (fish.heading - vec3(0.6, 0.8, 0.0)).length() < 1e-9
+}
+
 table Salmon | length_m: F64 {
   small      | 0.5
   medium     | 0.6

@@ -24,6 +24,14 @@ test "in stills, the chance is the share of the view in which the fish fits" {
   }
 }
 
+test "fish that swim different ways each count toward the chance" {
+  (level, diving) = (fish(0.0), fish(0.0, vec3(0.0, 1.0, 0.0)))
+  mixed = Visibility(plain_rig, [level, level, level, diving])
+  expected = 0.75 * Visibility(plain_rig, [level]).chance(0.6)
+    + 0.25 * Visibility(plain_rig, [diving]).chance(0.6)
+  expect mixed.chance(0.6).is_near(expected, 0.005)
+}
+
 fn is_in_view(point: Vector, cameras: Rig) -> Bool {
   cameras.near_m <= point.z <= cameras.far_m and is_in_both_frames(point, cameras)
 }
@@ -40,7 +48,8 @@ fn places_in_view(cameras: Rig) -> List<Vector> {
 }
 
 test "with unlike cameras, the chance is found by trying the fish all over the view" {
-  cameras = unlike_rigs[each(0..4)]
+  var cameras = unlike_rigs[each(0..4)]
+  (cameras.left.k1, cameras.right.k1) = each((0.0, 0.0), (0.25, 0.1))
   places = places_in_view(cameras)
   for heading in [vec3(1.0, 0.0, 0.0), vec3(0.0, 1.0, 0.0), vec3(0.8, -0.48, 0.36)] {
     stills = Visibility(cameras, [fish(0.0, heading)])
@@ -60,6 +69,19 @@ test "a fish that swims right across is only missed where the view is narrower t
   video = Visibility(plain_rig, [fish(1.0)])
   for length in [0.3, 0.9, 1.2] {
     expect (video.chance(length) / video.chance(0.6)).is_near(opening(length) / opening(0.6), 0.01)
+  }
+}
+
+fn room(length: F64) -> F64 {
+  over_distances((width, height) => max(width - length, 0.0) * height)
+}
+
+test "fish that are followed halfway across get a correction halfway between the two" {
+  halfway = fish(room(0.6) / opening(0.6) / 2.0)
+  video = Visibility(plain_rig, [0.3, 0.6, 0.7].map(length_m => Fish { ..halfway, length_m }))
+  for length in [0.3, 0.9, 1.2] {
+    expected = (room(length) / room(0.6) + opening(length) / opening(0.6)) / 2.0
+    expect (video.chance(length) / video.chance(0.6)).is_near(expected, 0.01)
   }
 }
 
@@ -105,4 +127,8 @@ test "a fish that hardly ever fits can't be corrected for" {
   stills = Visibility(plain_rig, [fish(0.0)])
   expect stills.can_correct(1.3)
   expect not stills.can_correct(1.55)
+}
+
+test "a chance under 1% is taken as 1%" {
+  expect Visibility(plain_rig, [fish(0.0)]).weighting(each(1.55, 3.0)) == 100.0
 }
