@@ -53,13 +53,15 @@ test "a class in which no fish was seen may still have some" {
 }
 
 test "fish near a boundary may be across it, if the curve or the calibration is unsure" {
-  near = pen_of(List.filled(20, 3.98))
+  (kg, own, across) = each((3.98, 1, 2), (4.02, 2, 1))
+  near = pen_of(List.filled(20, kg))
   pen = each(
     Population { ..near, curve: Curve { ..cube_law, level_margin: 0.02 } },
     Population { ..near, curve: Curve { ..cube_law, exponent_margin: 0.2 } },
     Population { ..near, scale_margin: 0.005 },
   )
-  expect divide(pen, three_and_four, 1000)[2].most == 1000
+  classes = divide(pen, three_and_four, 1000)
+  expect classes[across].most == 1000 and classes[own].fewest == 0
 }
 
 test "each count is within one fish of its exact share" (

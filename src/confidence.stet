@@ -27,8 +27,16 @@ pub fn wilson_interval(share: F64, sample_size: F64) -> (F64, F64) {
 }
 
 test "t matches the published table" {
-  (freedom, published) =
-    each((1, 12.706), (4, 2.776), (5, 2.571), (10, 2.228), (30, 2.042), (1000, 1.962))
+  (freedom, published) = each(
+    (1, 12.706),
+    (2, 4.303),
+    (3, 3.182),
+    (4, 2.776),
+    (5, 2.571),
+    (10, 2.228),
+    (30, 2.042),
+    (1000, 1.962),
+  )
   expect student_t(freedom).is_near(published, 0.001)
 }
 

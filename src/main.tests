@@ -118,6 +118,24 @@ test "estimate prints the whole report" with scenarios {
   })
 }
 
+test "the biomass is printed to the nearest kilogram" with scenarios {
+  (stock, kg) = each((3, 6), (4, 9))  // 6.48 and 8.64 kg
+  with_tool(() => {
+    write_file("seen", uniform_shoal())
+    expect run_command("{estimate_command} --stock {stock}").stdout
+      .contains("Biomass        {kg} kg (95% interval {kg} to {kg})\n")
+  })
+}
+
+test "a track's name can't send commands to the terminal" with scenarios {
+  with_tool(() => {
+    escape = Char(u8(27))
+    write_file("seen", seen.replace("b,1", "b{escape}[2J,1"))
+    listed = run_command("lengths seen --rig rig").stdout
+    expect listed.ends_with("[2J,50.0,1\n") and not listed.contains("{escape}")
+  })
+}
+
 test "a withheld estimate says why, and prints no weight of the pen" with scenarios {
   (options, why) = each(
     ("", "fewer than 100 fish were measured (--min-fish)"),

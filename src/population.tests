@@ -25,6 +25,26 @@ test "with equal shares, the sampling margin is the textbook t interval" {
   expect pen.effective_size().is_near(5.0, 1e-9)
 }
 
+// The mean is 3 kg, so the squared errors add up to 1/24, and the standard error is a quarter.
+test "a fish with a larger share adds more to the sampling margin" {
+  members = [(2.0, 0.25), (2.0, 0.25), (4.0, 0.5)].map(((kg, share)) => Member {
+    length_m: F64.cbrt(kg / 10.0),
+    share,
+  })
+
+  expect Population { members, curve: cube_law }.margins().sampling.is_near(4.3027 / 4.0, 1e-9)
+}
+
+test "independent margins add as squares" {
+  expect Margins { sampling: 0.03, curve: 0.04, calibration: 0.12 }.total().is_near(0.13, 1e-12)
+}
+
+test "the exponent's margin counts for as much as it would move the mean" {
+  pen = Population { ..small_and_large(), curve: Curve { ..cube_law, exponent_margin: 0.001 } }
+  steeper = Population { ..pen, curve: Curve { ..cube_law, exponent: 3.001 } }
+  expect pen.margins().curve.is_near((steeper.mean_kg() / pen.mean_kg()).ln(), 1e-7)
+}
+
 test "the curve's margin grows away from the hand-weighed fish" {
   unsure = Curve { ..cube_law, level_margin: 0.03, exponent_margin: 0.2 }
   (offset, margin) = each((0.0, 0.03), (0.2, 0.05), (-0.2, 0.05))

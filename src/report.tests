@@ -11,3 +11,8 @@ test "the range that's printed is the one that fish are judged by, even for half
     expect fitted.covers(printed_cm / 100.0) and not fitted.covers((printed_cm - 0.1) / 100.0)
   }
 }
+
+test "each source of uncertainty is printed under its own name" {
+  expect sources(Margins { sampling: 0.01, curve: 0.02, calibration: 0.03 })
+    == "sampling 1.0%, curve 2.0%, calibration 3.0%"
+}
