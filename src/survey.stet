@@ -97,6 +97,8 @@ pub fn Survey.new(rig: Rig, sightings: [Sighting], tolerances: Tolerances) -> Su
 }
 
 fn in_frame_order(track: [Sighting]) -> List<Sighting> {
+  claim is_permutation(result, track)
+
   track.sorted_by(sighting => sighting.frame)
 }
 
