@@ -8,9 +8,9 @@
 
 ## Rules that must always hold
 1. A fish followed through several frames counts once.
-2. A sighting that shows a bent or badly angled fish never gives a length, and every sighting is reported as either used or rejected.
+2. A sighting that shows a bent or badly angled fish never gives a length, a track with a good sighting always does, and every sighting is reported as either used or rejected.
 3. The numbers in the size classes add up exactly to the stock count.
-4. No biomass is given when too few fish were measured, or too many of them are outside the hand-weighed lengths.
+4. No biomass is given when too few fish were measured, too many of them are outside the hand-weighed lengths, or too much of it would come from those.
 5. A longer fish never counts for less than a shorter one, so a pen doesn't look light because its large fish didn't fit in the frame.
 6. The biomass is the mean weight times the stock count, and every figure lies inside its own interval.
 
@@ -19,6 +19,6 @@
 - A fish's length is the median of its usable frames, each measured straight from nose to tail. The angle is taken against the left camera's image plane, so a fish may climb or dive at any slope.
 - In stills, a fish counts in inverse proportion to the volume in which it fits. The further the survey's fish were followed across the view, the milder the correction, since a passing fish has many chances to fit.
 - A chance of fitting under 1% is taken as 1%. The report warns if that applies to the longest measured or hand-weighed fish.
-- The curve needs at least three hand-weighed fish, of more than one length, whose weights rise with length. Their range includes both its ends, to the nearest millimeter.
+- The curve needs at least three hand-weighed fish, of more than one length, whose weights rise with length. Their range includes both its ends, to the nearest millimeter, rounded as lengths are printed.
 - Fish of one length are spread over the size classes as the hand-weighed fish scatter about the curve. A class includes its lower boundary. Numbers are rounded by largest remainder, and a tie goes to the lighter class.
 - The same input always gives the same estimate, whatever the order of the sightings.

@@ -60,12 +60,24 @@ The estimate assumes that fish of every size swim evenly through the view, and t
 
 ## What's proved, and what's tested
 
-Proved, for the figures that the report is printed from:
-- No track gives more than one fish, and the used and the rejected sightings add up to all that were read.
-- The numbers in the size classes add up exactly to the stock count, and none is negative.
-- There's no biomass if too few fish were measured, or too many are outside the hand-weighed range, and neither reason is given falsely. Finding that range is only tested.
-- The biomass is exactly the mean weight times the stock count. The mean, the biomass and each class's number lie inside their own intervals.
+Proved, for the figures that the report is printed from, in any run that finishes:
 
-Only tested: reading the files, triangulation, which sightings are rejected, the curve, the correction and that it never favors a shorter fish, the 25% rule, the widths of the intervals, and printing.
+| Proved | Where the proof stops, and tests take over |
+|-|-|
+| No track gives more than one fish, and the used and the rejected sightings add up to all that were read. | Reading the file. |
+| A sighting is only used if it's in both frames, the cameras agree on it, and it's within the rig's distances and the limits on angle and bulge. Every such sighting is used, unless it's too much shorter than its track's median. | Triangulation, that the formulas for length, angle and bulge are the right ones, and the reason that's given for a rejection. |
+| A track gives a fish exactly when it has such a sighting. Its length is the median of those that were used, and of no others. | Taking a median. |
+| The hand-weighed range runs from the shortest hand-weighed fish to the longest. | The curve itself, and which samples can't give one. |
+| There's no biomass if too few fish were measured, too many are outside that range, or too much of it is extrapolated. None of those reasons is given falsely. | Working out how much is extrapolated. Also that a survey which passes gets a biomass, since one can still be withheld as too large to be real. |
+| The limits and the stock count that those rules use are the ones in the options. | Reading the command line, and the defaults. |
+| The numbers in the size classes add up exactly to the stock count, and none is negative. | How the fish are shared among the classes. |
+| The biomass is exactly the mean weight times the stock count. The mean, the biomass and each class's number lie inside their own intervals. | The mean itself, and the widths of the intervals. |
 
-test/accuracy.py films simulated pens of known weight, in stills and in video. Over 3,000 such surveys of each kind, the mean was on average within 0.1% of the truth, and its 95% interval held the truth 94% to 95% of the time. Uncorrected, it's about 3% to 4% light. It hasn't been tried on real footage. A million sightings take about 3 seconds and 460 MB.
+Also only tested: the correction, that it never favors a shorter fish, that the order of the rows doesn't matter, and printing. The ranges of the options and of the numbers in the files are checked at run time, as they're read.
+
+test/accuracy.py films simulated pens of known weight with two unlike cameras, in stills and in video. It checks that a survey of 12,000 fish finds the mean within 1%. Then, over 2,800 small surveys, it checks that the mean's 95% interval and each class's hold the truth at least 90% of the time, and aren't needlessly wide. Averaged over 20 runs with different seeds:
+- The mean was within 0.2% of the truth. Uncorrected, it was 2.5% light in video and 4.6% in stills.
+- The mean's interval held the truth 94% to 95% of the time.
+- A class's interval held it at least 95% of the time, and mostly 97% to 99%. Those intervals are cautious: for a well-filled class, about 1.3 times as wide as they need to be.
+
+It hasn't been tried on real footage. A million sightings take about 3 seconds and 460 MB.
