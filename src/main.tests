@@ -73,6 +73,27 @@ test "--max-bend and --max-mismatch each move their own limit, up or down" with 
   })
 }
 
+test "a wide lens behind a flat port measures a fish in the corner of its frame" with scenarios {
+  camera = `{"width": 1920, "height": 1080, "fx": 900, "fy": 900, "cx": 960, "cy": 540, `
+    + `"k1": 0.4, "k2": 0.3, "k3": 0.3}`
+  wide_rig = """
+    \{"left": {camera}, "right": {camera}, "translation_m": [-0.2, 0, 0], "near_m": 0.5, "far_m": 1.5}
+    """
+
+  // Both fish are 60 cm long, and a meter away.
+  marks = """
+    {seen.lines()[0]}
+    center,1,1346.2,540.0,777.0,540.0,1143.0,540.0,573.8,540.0
+    corner,1,1881.4,923.9,1072.9,822.3,1520.3,863.2,885.0,821.2
+    """
+  with_tool(() => {
+    write_file("rig", wide_rig)
+    write_file("seen", marks)
+    expect run_command("lengths seen --rig rig").stdout
+      == "track,length_cm,frames\ncenter,60.0,1\ncorner,60.0,1\n"
+  })
+}
+
 test "bad input is refused, with its file and place" with scenarios {
   with_tool(() => {
     expect run_command("lengths nope --rig rig") == refusal("nope: no such file or folder")
