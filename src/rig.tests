@@ -79,3 +79,45 @@ test "a pixel that the lens model can't reach has no ray" {
   expect wide.ray(vec2(0.0, 0.0)) is none
   expect wide.ray(vec2(200.0, 400.0)) is not none
 }
+
+// Draws a lens from strong barrel to strong pincushion, or a mixture. Each term may be left out.
+fn any_lens(edit rng: random.Rng) -> Camera {
+  var terms = List<F64>()
+  for reach in [1.0, 2.0, 5.0, 0.01, 0.01] {
+    terms.push(reach * (2.0 * rng.float() - 1.0) * [0.0, 0.1, 1.0, 1.0][rng.below(4)])
+  }
+
+  Camera { ..tall_camera, k1: terms[0], k2: terms[1], k3: terms[2], p1: terms[3], p2: terms[4] }
+}
+
+fn Camera.pixel_of(self, ideal: Vec2<F64>) -> Pixel {
+  @project(Vec3.of(ideal, 1.0)) else panic("it's in front")
+}
+
+// Walks out from the center to 56 degrees, or until the lens is about to fold the picture back,
+// where a step moves the pixel less than a tenth as far as it would with no lens.
+test "every direction is found again from its pixel, until the lens folds back" (seed: u32) {
+  var rng = random.new(seed)
+  for _ in 0..20 {
+    camera = any_lens(edit rng)
+    bearing = 6.3 * rng.float()
+    step = vec2(bearing.cos(), bearing.sin()) * 0.01
+    plain_step = step.times(vec2(camera.fx, camera.fy))
+    for count in 0..150 {
+      ideal = step * F64(count)
+      pixel = camera.pixel_of(ideal)
+      moved = camera.pixel_of(ideal + step) - pixel
+      if moved.dot(plain_step) < 0.1 * plain_step.length_squared() { break }
+      expect camera.ray(pixel) is some(ray) and (ray - Vec3.of(ideal, 1.0)).length() < 1e-8
+    }
+  }
+}
+
+test "a ray always leads back to its pixel, whatever the lens" (seed: u32) {
+  var rng = random.new(seed)
+  for _ in 0..100 {
+    camera = any_lens(edit rng)
+    pixel = vec2(3000.0 * rng.float() - 1000.0, 3000.0 * rng.float() - 1000.0)
+    if camera.ray(pixel) is some(ray) { expect (camera.pixel_of(ray.xy()) - pixel).length() < 1e-5 }
+  }
+}
