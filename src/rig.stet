@@ -13,6 +13,9 @@ pub type Positive = F64 where it > 0.0 and it.is_finite(), "must be above 0"
 pub type ScaleError = F64 where 0.0 <= it <= 100.0, "must be from 0 to 100"
 pub type PixelCount = Int where it >= 1
 
+// Where a lens squeezes the picture more than this, a pixel's error in a mark would spoil a length.
+const least_stretch = 0.15
+
 // A pinhole camera, with radial (k) and tangential (p) lens distortion.
 pub data Camera {
   width: PixelCount,
@@ -57,34 +60,58 @@ pub fn Camera.has_in_frame(self, pixel: Pixel) -> Bool {
   0.0 <= pixel.x <= F64(@width) and 0.0 <= pixel.y <= F64(@height)
 }
 
-// The lens moves a point p on the plane z = 1 to `p * scale + shift`. Returns (scale, shift).
-fn Camera.distortion(self, p: Vec2<F64>) -> (F64, Vec2<F64>) {
+fn Camera.radial_scale(self, r2: F64) -> F64 { 1.0 + r2 * (@k1 + r2 * (@k2 + r2 * @k3)) }
+
+// Where the lens moves a point on the plane z = 1.
+fn Camera.distort(self, p: Vec2<F64>) -> Vec2<F64> {
   r2 = p.length_squared()
   shift_x = 2.0 * @p1 * p.x * p.y + @p2 * (r2 + 2.0 * p.x * p.x)
   shift_y = 2.0 * @p2 * p.x * p.y + @p1 * (r2 + 2.0 * p.y * p.y)
-  (1.0 + r2 * (@k1 + r2 * (@k2 + r2 * @k3)), vec2(shift_x, shift_y))
+  p * @radial_scale(r2) + vec2(shift_x, shift_y)
+}
+
+// The derivatives of `distort`, by x and by y.
+fn Camera.slopes(self, p: Vec2<F64>) -> (Vec2<F64>, Vec2<F64>) {
+  r2 = p.length_squared()
+  scale = @radial_scale(r2)
+  growth = 2.0 * @k1 + r2 * (4.0 * @k2 + r2 * 6.0 * @k3)
+  xx = scale + growth * p.x * p.x + 2.0 * @p1 * p.y + 6.0 * @p2 * p.x
+  yy = scale + growth * p.y * p.y + 6.0 * @p1 * p.y + 2.0 * @p2 * p.x
+  xy = growth * p.x * p.y + 2.0 * @p1 * p.x + 2.0 * @p2 * p.y
+  (vec2(xx, xy), vec2(xy, yy))
+}
+
+// Whether the slopes stretch every direction by more than `least`.
+fn stretches_over(least: F64, by_x: Vec2<F64>, by_y: Vec2<F64>) -> Bool {
+  by_x.x > least and (by_x.x - least) * (by_y.y - least) > by_x.y * by_y.x
 }
 
 // Takes a point in this camera's own axes. Returns none unless it's in front of the camera.
 fn Camera.project(self, point: Vector) -> Pixel? {
   if not (point.z > 0.0) { return none }
-  ideal = point.xy() / point.z
-  (scale, shift) = @distortion(ideal)
-  seen = ideal * scale + shift
+  seen = @distort(point.xy() / point.z)
   vec2(@fx * seen.x + @cx, @fy * seen.y + @cy)
 }
 
-// Returns the direction in which a pixel looks, in this camera's own axes and with z = 1.
-// Distortion has no inverse in closed form, so this iterates. It returns none if that doesn't
-// settle, as in the corners of a wide lens, where the calibration's polynomial folds back.
+// Returns the direction in which a pixel looks, in this camera's own axes and with z = 1, or none
+// where the calibration's polynomial has folded back or nearly so, as in a wide lens's corners.
+// Distortion has no inverse in closed form, so this uses Newton's method. It walks out from the
+// center in short steps, since a long one could leap a fold and find a false direction beyond it.
 pub fn Camera.ray(self, pixel: Pixel) -> Vector? {
   seen = vec2((pixel.x - @cx) / @fx, (pixel.y - @cy) / @fy)
-  var ideal = copy seen
+  var ideal = vec2(0.0, 0.0)
   for _ in 0..100 {
-    (scale, shift) = @distortion(ideal)
-    if not (scale > 0.0) { return none }
-    previous = replace(edit ideal, (seen - shift) / scale)
-    if (ideal - previous).max_abs_component() < 1e-10 { return Vec3.of(ideal, 1.0) }
+    (by_x, by_y) = @slopes(ideal)
+    if not stretches_over(0.0, by_x, by_y) { return none }
+    miss = seen - @distort(ideal)
+    step = vec2(miss.cross(by_y), by_x.cross(miss)) / by_x.cross(by_y)
+    if step.length() < 1e-10 {
+      if not stretches_over(least_stretch, by_x, by_y) { return none }
+      return Vec3.of(ideal + step, 1.0)
+    }
+
+    longest_step = 0.1 * (1.0 + ideal.length())
+    ideal += step * min(1.0, longest_step / step.length())
   }
 
   none

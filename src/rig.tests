@@ -94,21 +94,27 @@ fn Camera.pixel_of(self, ideal: Vec2<F64>) -> Pixel {
   @project(Vec3.of(ideal, 1.0)) else panic("it's in front")
 }
 
-// Walks out from the center to 56 degrees, or until the lens is about to fold the picture back,
-// where a step moves the pixel less than a tenth as far as it would with no lens.
-test "every direction is found again from its pixel, until the lens folds back" (seed: u32) {
+// Walks out from the center to 56 degrees, or until the lens folds the picture back. `stretch` is
+// how far a tiny step moves the pixel, against how far it would with no lens.
+test "every direction is found again from its pixel, unless it's squeezed to under 15%" (
+  seed: u32,
+) {
   var rng = random.new(seed)
   for _ in 0..20 {
     camera = any_lens(edit rng)
     bearing = 6.3 * rng.float()
-    step = vec2(bearing.cos(), bearing.sin()) * 0.01
-    plain_step = step.times(vec2(camera.fx, camera.fy))
+    outward = vec2(bearing.cos(), bearing.sin())
     for count in 0..150 {
-      ideal = step * F64(count)
+      ideal = outward * (F64(count) / 100.0)
       pixel = camera.pixel_of(ideal)
-      moved = camera.pixel_of(ideal + step) - pixel
-      if moved.dot(plain_step) < 0.1 * plain_step.length_squared() { break }
-      expect camera.ray(pixel) is some(ray) and (ray - Vec3.of(ideal, 1.0)).length() < 1e-8
+      moved = camera.pixel_of(ideal + outward * 1e-6) - pixel
+      stretch = moved.over(vec2(camera.fx, camera.fy)).dot(outward) / 1e-6
+      if stretch < 0.1 { break }
+      if camera.ray(pixel) is some(ray) {
+        expect stretch > 0.149 and (ray - Vec3.of(ideal, 1.0)).length() < 1e-8
+      } else {
+        expect stretch < 0.17  // With p1 and p2, it may be squeezed a little more at a slant.
+      }
     }
   }
 }
