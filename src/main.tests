@@ -202,6 +202,14 @@ test "--max-extrapolated moves its limit, up or down" with scenarios {
   })
 }
 
+test "a share that's just over its limit isn't printed as the limit itself" with scenarios {
+  with_tool(() => {
+    write_file("weighed", "length_cm,weight_kg\n60,2.16\n70,3.43\n80,9.5\n")
+    expect run_command("{estimate_command} --min-fish 2 --max-outside 50").stderr
+      .starts_with("penweight: no biomass: 25.1% of it")
+  })
+}
+
 test "a hand-weighed fish that wouldn't fit in view brings a warning" with scenarios {
   with_tool(() => {
     outcome = run_command("{estimate_command} --min-fish 2")
