@@ -16,3 +16,15 @@ test "each source of uncertainty is printed under its own name" {
   expect sources(Margins { sampling: 0.01, curve: 0.02, calibration: 0.03 })
     == "sampling 1.0%, curve 2.0%, calibration 3.0%"
 }
+
+test "a share that's over its limit is always printed as over it, and to within a tenth" {
+  for limit in 0..100 {
+    standards = Standards { max_extrapolated_percent: limit }
+    for excess in [1e-13, 0.001, 0.049, 0.05, 0.11, 0.99] {
+      share = F64(limit) + excess
+      message = why_withheld(:too_much_extrapolated(share), standards)
+      printed = message.cut('%').0.to_float() else panic("it starts with the share")
+      expect printed > F64(limit) and printed.is_near(share, 0.1)
+    }
+  }
+}
