@@ -111,12 +111,15 @@ pub fn why_withheld(reason: Withheld, standards: Standards) -> Text {
     :too_few_fish => "fewer than {standards.min_fish} fish were measured (--min-fish)"
     :too_many_outside => "over {standards.max_outside_percent}% of the fish are outside the hand-weighed range (--max-outside)"
     :too_much_extrapolated(share) =>
-      "{share.to_fixed(1)}% of it would come from fish outside the hand-weighed range, "
+      "{rounded_up(share)}% of it would come from fish outside the hand-weighed range, "
         + "which is over {standards.max_extrapolated_percent}% (--max-extrapolated)"
     :out_of_scale =>
       "the figures are too large to be real, so check the samples and the stock count"
   }
 }
+
+// So that a share that's just over a limit doesn't look equal to it.
+fn rounded_up(share: F64) -> Text { ((share * 10.0).ceil() / 10.0).to_fixed(1) }
 
 fn percent(fraction: F64) -> Text { "{(fraction * 100.0).to_fixed(1)}%" }
 
