@@ -35,7 +35,7 @@ For that simulated survey, it prints:
 
 `../tmp/main lengths sightings.csv --rig rig.json` lists each fish's length as CSV. `../tmp/main estimate --help` lists the options, which can change each threshold below.
 
-- **A sighting is rejected** if it isn't wholly in both frames, if a point is over 5 pixels from where the cameras agree on it, if it's outside the rig's distances, if it's turned over 30° from side-on, or if it's bent. It's bent if its middle bulges by over 8% of its length, or if it's over 5% shorter than its track's median.
+- **A sighting is rejected** if it isn't wholly in both frames, if a point is over 5 pixels from where the cameras agree on it, if it's outside the rig's distances, if it's turned over 30° from side-on, or if it's bent. It's bent if its middle bulges by over 8% of its length, or if it's over 5% shorter than its track's median. With an even number of frames, that's the longer of the middle two.
 - **No biomass is given** if under 100 fish were measured, if over 10% of them are outside the hand-weighed lengths, or if those would make up over 25% of the biomass.
 - **It exits** with 0 on success, 1 if the biomass is withheld, 2 for bad input and 3 if output was lost.
 
@@ -56,7 +56,10 @@ example/ has one of each file.
 | `near_m`, `far_m` | The distances between which fish are reliably spotted. The correction depends on them, so don't overstate `far_m` |
 | `scale_error_percent` | Optional: the calibration's 95% margin on a length. 1% in length is about 3% in weight |
 
-The estimate assumes that fish of every size swim evenly through the view, and that the stock count is right. The intervals don't cover either of those being wrong.
+The intervals take these on trust, and don't cover their being wrong:
+- The stock count, and every hand-weighed length and weight.
+- That fish of every size swim evenly through the view, at the same speed.
+- That each mark is on the right spot of the right fish, and that each fish has one track name, with a row for every frame in which it was seen.
 
 ## What's proved, and what's tested
 
@@ -64,12 +67,12 @@ Proved, for the figures that the report is printed from, in any run that finishe
 
 | Proved | Where the proof stops, and tests take over |
 |-|-|
-| No track gives more than one fish, and the used and the rejected sightings add up to all that were read. | Reading the file. |
-| A sighting is only used if it's in both frames, the cameras agree on it, and it's within the rig's distances and the limits on angle and bulge. Every such sighting is used, unless it's too much shorter than its track's median. | Triangulation, that the formulas for length, angle and bulge are the right ones, and the reason that's given for a rejection. |
+| No track gives more than one fish, and the used and the rejected sightings add up to all that were read. | Reading the file, and handing on all of its rows. |
+| A sighting is only used if it's in both frames, the cameras agree on it, and it's within the rig's distances and the limit on angle. If both cameras saw its middle, it's within the limit on bulge too. Every such sighting is used, unless it's too much shorter than a yardstick frame of its track. | Triangulation, which includes undoing the lenses' distortion. That the yardstick is the median, that the formulas for length, angle and bulge are the right ones, and the reason that's given for a rejection. |
 | A track gives a fish exactly when it has such a sighting. Its length is the median of those that were used, and of no others. | Taking a median. |
 | The hand-weighed range runs from the shortest hand-weighed fish to the longest. | The curve itself, and which samples can't give one. |
 | There's no biomass if too few fish were measured, too many are outside that range, or too much of it is extrapolated. None of those reasons is given falsely. | Working out how much is extrapolated. Also that a survey which passes gets a biomass, since one can still be withheld as too large to be real. |
-| The limits and the stock count that those rules use are the ones in the options. | Reading the command line, and the defaults. |
+| The limits and the stock count that those rules use are the ones in the options. | Reading the command line, the defaults, and the class boundaries. |
 | The numbers in the size classes add up exactly to the stock count, and none is negative. | How the fish are shared among the classes. |
 | The biomass is exactly the mean weight times the stock count. The mean, the biomass and each class's number lie inside their own intervals. | The mean itself, and the widths of the intervals. |
 
