@@ -233,3 +233,28 @@ test "bad samples, stock counts and classes are refused" with scenarios {
       == refusal("weighed: at least 3 hand-weighed fish are needed")
   })
 }
+
+test "a typing slip in the samples is refused, with its line" with scenarios {
+  (rows, place) = each(
+    ("55,2.05 60,2.6 68,39 74,4.8 80,6.3", "line 4 has a fish of 68 cm and 39 kg"),
+    ("55,2.05 6.0,2.6 68,3.9 74,4.8 80,6.3", "line 3 has a fish of 6 cm and 2.6 kg"),
+    ("55,2050 60,2600 68,3900 74,4800 80,6300", "line 2 has a fish of 55 cm and 2050 kg"),
+    ("76.4,6.08 68.4,362 61.6,2.80", "line 3 has a fish of 68.4 cm and 362 kg"),
+    ("76.4,6.08 6.84,3.62 61.6,2.80", "line 3 has a fish of 6.84 cm and 3.62 kg"),
+  )
+  why = "whose condition factor is outside 0.5 to 2.5, so check for centimeters and kilograms"
+  with_tool(() => {
+    write_file("weighed", "length_cm,weight_kg\n{rows.replace(" ", "\n")}")
+    expect run_command("{estimate_command} --min-fish 2 --max-outside 100 --max-extrapolated 100")
+      == refusal("weighed: {place}, {why}")
+  })
+}
+
+test "condition factors of exactly 0.5 and 2.5 are accepted" with scenarios {
+  with_tool(() => {
+    write_file("weighed", "length_cm,weight_kg\n50,0.625\n70,4.2\n100,25\n")
+    outcome = run_command(estimate_command)
+    expect outcome.exit_code == 1 and outcome.stderr.contains("--min-fish")
+    expect outcome.stdout.ends_with("kg = 26.056 * meters^5.319, with 9.3% scatter\n")
+  })
+}
