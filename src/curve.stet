@@ -36,7 +36,15 @@ pub fn parse(text: Str) -> Curve {
   fit(csv.decode<Sample>(text, ',', csv.RecordOptions { trim_cells: true }))
 }
 
+// The 1e-14 allows for decimals that floats can't hold exactly.
+spec fn could_be_a_salmon(length_cm: F64, weight_kg: F64) -> Bool {
+  0.5 - 1e-14 <= 100_000.0 * weight_kg / (length_cm * length_cm * length_cm) <= 2.5 + 1e-14
+}
+
 pub fn fit(samples: [Sample]) -> Curve {
+  // No curve is fitted to a fish whose condition factor is outside 0.5 to 2.5.
+  proved require every sample in samples { could_be_a_salmon(sample.length_cm, sample.weight_kg) }
+
   // The range runs from the shortest hand-weighed fish to the longest.
   claim if succeeds {
     any shortest in samples {

@@ -61,3 +61,58 @@ test "an impossible sample is refused with its line" {
     ..,
   }
 }
+
+// The message that refuses a file, or "" if it gives a curve.
+fn complaint(text: Str) -> Text {
+  _ = parse(text) catch e { return "{e}" }
+  ""
+}
+
+type Hundredths = Int where 40 <= it <= 260
+
+// What a slip multiplies the length and the weight by.
+table Slip    | length: Int | weight: Int {
+  millimeters | 10          | 1
+  lost_point  | 1           | 100
+  grams       | 1           | 1000
+}
+
+data Weighing { mm: Millimeters, condition: Hundredths, slip: Slip?, is_after_blank_row: Bool }
+
+// This works in whole millimeters and grams, where the condition factor is 100,000 g / mm^3.
+test "the first implausible fish is refused by its line, and otherwise every fish is used" (
+  weighings: List<Weighing>,
+) {
+  var rows: List<Text> = ["length_cm,weight_kg"], first: Text? = none
+  for one in weighings {
+    mm = one.mm * (one.slip?.length else 1)
+    grams = one.condition * one.mm.pow(3) / 10_000_000 * (one.slip?.weight else 1)
+    if one.is_after_blank_row { rows.append(["", ","]) }
+    (cm, kg) = (F64(mm) / 10.0, F64(grams) / 1000.0)
+    rows.push("{cm},{kg}")
+    if first is none and not (mm.pow(3) <= 200_000 * grams <= 5 * mm.pow(3)) {
+      first = "line {rows.size} has a fish of {cm} cm and {kg} kg,"
+    }
+  }
+
+  text = rows.join("\n")
+  match first {
+    some(place) => expect complaint(text).starts_with(place)
+    none => {
+      curve = parse(text) catch FitProblem(_) { return }
+      expect curve.sample_count == weighings.size
+    }
+  }
+}
+
+// In floats, 18.225 kg at 90 cm comes out just over 2.5.
+test "at every length, a fish on either limit is accepted, and one a microgram past it isn't" {
+  (halves, step) = each((1, -1), (5, 1))
+  for mm in 200..=1200 {
+    on_limit = 5 * halves * mm.pow(3)
+    for micrograms in [on_limit, on_limit + step] {
+      text = "length_cm,weight_kg\n{mm}e-1,{micrograms}e-9\n10,0.01\n200,80"
+      expect complaint(text).is_empty() == (micrograms == on_limit)
+    }
+  }
+}
