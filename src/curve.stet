@@ -9,6 +9,23 @@ pub data Sample { length_cm: Positive, weight_kg: Positive }
 
 Sample is csv.Csv
 
+// Floats can't hold most decimals exactly, so 18.225 kg at 90 cm comes out just over 2.5.
+const rounding_error = 1e-14
+
+fn Sample.is_plausible(self) -> Bool {
+  condition_factor = 100_000.0 * @weight_kg / (@length_cm * @length_cm * @length_cm)
+  0.5 - rounding_error <= condition_factor <= 2.5 + rounding_error
+}
+
+pub data ImplausibleSample { line: Int, sample: Sample }
+
+pub ImplausibleSample is Shown {
+  fn text(self) -> Text {
+    "line {@line} has a fish of {@sample.length_cm} cm and {@sample.weight_kg} kg, "
+      + "whose condition factor is outside 0.5 to 2.5, so check for centimeters and kilograms"
+  }
+}
+
 pub table FitProblem | message: LogLine {
   too_few_samples    | "at least 3 hand-weighed fish are needed"
   one_length         | "the hand-weighed fish are all the same length"
@@ -33,7 +50,18 @@ pub data Curve {
 }
 
 pub fn parse(text: Str) -> Curve {
-  fit(csv.decode<Sample>(text, ',', csv.RecordOptions { trim_cells: true }))
+  options = csv.RecordOptions { trim_cells: true }
+  var reader = csv.named_reader(text, ','), samples = List<Sample>()
+  while reader.next() {
+    if reader.row.all(cell => cell.is_empty()) { continue }
+    sample = reader.decode<Sample>(options)
+    if not sample.is_plausible() { fail ImplausibleSample { line: reader.line, sample } }
+    samples.push(sample)
+  }
+
+  // With no rows, nothing has checked the header yet.
+  if samples.is_empty() { _ = csv.decode<Sample>(text, ',', options) }
+  fit(samples)
 }
 
 // The 1e-14 allows for decimals that floats can't hold exactly.

@@ -52,7 +52,7 @@ test "the range doesn't follow the weights, when a short fish is plump and a lon
 test "samples that can't give a curve are refused" {
   expect fitted(each("", "50,1 60,2")) fails FitProblem.too_few_samples
   expect fitted("50,1 50,2 50,3") fails FitProblem.one_length
-  expect fitted(each("50,3 60,2 70,1", "50,2.3 60,2.3 70,2.3")) fails FitProblem.not_rising
+  expect fitted(each("50,3 60,2.5 70,2", "50,2.3 60,2.3 70,2.3")) fails FitProblem.not_rising
 }
 
 test "an impossible sample is refused with its line" {
@@ -60,6 +60,18 @@ test "an impossible sample is refused with its line" {
     line: 4,
     ..,
   }
+}
+
+test "a file without its columns is refused for that, even if it has no rows" {
+  expect parse(each("", "length,weight\n", "length,weight\n50,1.25\n")) fails csv.RecordError {
+    column: "length_cm",
+    ..,
+  }
+}
+
+test "an implausible fish comes before the other reasons for refusing a curve" {
+  rows = each("50,3 70,1", "50,3 50,30 50,2", "50,3 70,1 60,2", "50,3 70,1 80,x")
+  expect fitted(rows) fails ImplausibleSample { line: 3, .. }
 }
 
 // The message that refuses a file, or "" if it gives a curve.
