@@ -258,3 +258,83 @@ test "condition factors of exactly 0.5 and 2.5 are accepted" with scenarios {
     expect outcome.stdout.ends_with("kg = 26.056 * meters^5.319, with 9.3% scatter\n")
   })
 }
+
+const wide_camera = `{"width": 2000, "height": 1200, "fx": 1000, "fy": 1000, "cx": 1000, "cy": 600}`
+
+// A meter from this rig, a pixel is a millimeter.
+const roomy_rig = """
+  \{"left": {wide_camera}, "right": {wide_camera}, "translation_m": [-0.2, 0, 0], "near_m": 0.6, "far_m": 2}
+  """
+
+const roomy_header = "track,frame,left_nose_x,left_nose_y,right_nose_x,right_nose_y,"
+  + "left_tail_x,left_tail_y,right_tail_x,right_tail_y,left_mid_x,left_mid_y,right_mid_x,right_mid_y"
+
+fn roomy_row(track: Str, mm: F64, frame: Int = 1, mid: Str = "1100,600,900,600") -> Text {
+  (nose, tail) = (1100.0 + mm / 2.0, 1100.0 - mm / 2.0)
+  "{track},{frame},{nose},600,{nose - 200.0},600,{tail},600,{tail - 200.0},600,{mid}"
+}
+
+// The longest hand-weighed fish is 80.0 cm.
+fn write_roomy_survey(rows: [Text]) {
+  write_file("rig", roomy_rig)
+  write_file("seen", "{roomy_header}\n{rows.join("\n")}")
+  write_file("weighed", "length_cm,weight_kg\n55,2.05\n60,2.6\n68,3.9\n74,4.8\n80,6.3\n")
+}
+
+fn thirty_fish() -> List<Text> {
+  List.filled_by(30, n => roomy_row("f{n + 1}", F64(580 + 7 * n)))
+}
+
+const thirty_command = "{estimate_command} --stock 50000 --min-fish 30 --classes 3,4,5"
+
+const giant_summary = """
+  Sightings      31 used, 0 rejected
+  Fish measured  31
+  Hand-weighed   5 fish, 55.0 to 80.0 cm
+                 measured fish outside that range: 1
+                 giants among them: 1
+  Weight curve   kg = 12.095 * meters^2.982, with 2.2% scatter
+
+  """
+
+test "one false giant withholds the biomass, however lax the other limits are" with scenarios {
+  options = each("", "--max-outside 100 --max-extrapolated 100")
+  why = "10.9% of it would come from giants, which is over 2% (--max-giants), "
+    + "so check the footage of: shadow7 (100.1 cm)"
+  with_tool(() => {
+    write_roomy_survey(thirty_fish() + [roomy_row("shadow7", 1001.0)])
+    expect run_command("{thirty_command} {options}") == CommandResult {
+      exit_code: 1,
+      stdout: giant_summary,
+      stderr: "penweight: no biomass: {why}\n",
+    }
+  })
+}
+
+test "a fish that's just a quarter longer than the longest hand-weighed isn't a giant"
+    with scenarios {
+  expected = """
+    Sightings      31 used, 0 rejected
+    Fish measured  31
+    Hand-weighed   5 fish, 55.0 to 80.0 cm
+                   measured fish outside that range: 1
+    Weight curve   kg = 12.095 * meters^2.982, with 2.2% scatter
+
+    Mean weight    4.287 kg (95% interval 3.600 to 5.105)
+                   4.208 kg before correcting for fish that didn't fit
+    Biomass        214,350 kg (95% interval 180,000 to 255,250)
+    Uncertainty    sampling 17.1%, curve 3.6%, calibration not included
+
+    Size class     Share    Fish     95% interval
+    under 3 kg     22.0%  11,010  5,256 to 19,769
+    3 to 4 kg      28.7%  14,353  7,810 to 23,219
+    4 to 5 kg      25.0%  12,494  6,436 to 21,279
+    5 kg and over  24.3%  12,143  5,806 to 21,167
+    Stock                 50,000
+
+    """
+  with_tool(() => {
+    write_roomy_survey(thirty_fish() + [roomy_row("shadow7", 1000.0)])
+    expect run_command(thirty_command) == CommandResult { stdout: expected }
+  })
+}
