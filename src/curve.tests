@@ -44,6 +44,18 @@ test "a length is in range if some hand-weighed fish is no longer, and some no s
   }
 }
 
+test "a giant is over a quarter longer than the longest hand-weighed fish, in whole millimeters" {
+  longest_error = each(-0.49, 0.0, 0.49)
+  for longest in 700..=900 {
+    curve = fitted("50,1.25 60,2.16 {(F64(longest) + longest_error) / 10.0},5.12")
+    for mm in 800..=1200 {
+      for error in [-0.49, 0.0, 0.49] {
+        expect curve.is_giant((F64(mm) + error) / 1000.0) == (4 * mm > 5 * longest)
+      }
+    }
+  }
+}
+
 test "the range doesn't follow the weights, when a short fish is plump and a long one thin" {
   curve = fitted("55,1.3 80,5.0 50,1.4 75,5.2 60,2.2")
   expect (curve.shortest_m, curve.longest_m) == (0.5, 0.8)

@@ -12,8 +12,9 @@ pub type MinFish = Int where it >= 2
 pub data Standards {
   min_fish: MinFish = 100,
   max_outside_percent: Percent = 10,
-  // A few giants, or bad marks that look like giants, can carry much of the biomass by themselves.
   max_extrapolated_percent: Percent = 25,
+  // A few giants, or bad marks that look like giants, can carry much of the biomass by themselves.
+  max_giants_percent: Percent = 2,
 }
 
 pub type Withheld =
@@ -72,6 +73,10 @@ pub fn Estimate.new(
     limit = F64(standards.max_extrapolated_percent)
     (if succeeds { percent <= limit })
       and (fails Withheld.too_much_extrapolated(_)) == (percent > limit)
+  }
+
+  claim if succeeds {
+    Population(rig, survey.fish, curve).giant_percent() <= F64(standards.max_giants_percent)
   }
 
   if survey.fish.size < standards.min_fish { fail Withheld.too_few_fish }

@@ -97,3 +97,42 @@ test "four times the fish halve the interval" {
   expect few.best == many.best
   expect (F64((few.high - few.low).units) / F64((many.high - many.low).units)).is_near(2.0, 0.05)
 }
+
+// The cube law's longest fish is 800 mm, so giants start at 1,001.
+type LongMillimeters = Int where 990 <= it <= 1300
+type Dozens = Int where 1 <= it <= 40
+type SmallLimit = Int where 0 <= it <= 30
+
+// The claim shares its sum with the code, so this works it out from the fish's shares of the pen.
+test "a biomass is given just when giants make up no more of it than the limit" (
+  long: List<LongMillimeters>,
+  dozens: Dozens,
+  limit: SmallLimit,
+) {
+  seen = shoal(12 * dozens, 0.7) + List.filled_by(long.size, at => {
+    half_m = F64(long[at]) / 2000.0
+    sighting_of(vec3(0.1 + half_m, 0.0, 1.45), vec3(0.1 - half_m, 0.0, 1.45), "long {at}")
+  })
+
+  fish = Survey(plain_rig, seen, Tolerances {}).fish
+  expect fish.size == seen.size
+  var all_kg = 0.0, giant_kg = 0.0
+  for member in Population(plain_rig, fish, cube_law).members {
+    kg = member.share * 10.0 * member.length_m.powi(3)
+    all_kg += kg
+    if member.length_m > 1.0005 { giant_kg += kg }
+  }
+
+  standards = Standards {
+    min_fish: 2,
+    max_outside_percent: 100,
+    max_extrapolated_percent: 100,
+    max_giants_percent: limit,
+  }
+
+  if 100.0 * giant_kg <= F64(limit) * all_kg {
+    expect estimate_of(seen, standards) succeeds
+  } else {
+    expect estimate_of(seen, standards) fails
+  }
+}

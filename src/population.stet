@@ -56,11 +56,17 @@ pub fn Population.uncorrected_mean_kg(self) -> F64 {
   math.sum_of(@members, member => @curve.mean_kg(member.length_m)) / F64(@members.size)
 }
 
-// The percentage of the biomass that comes from lengths outside the hand-weighed range.
-pub fn Population.extrapolated_percent(self) -> F64 {
-  outside_kg = @average(length => if @curve.covers(length) { 0.0 } else { @curve.mean_kg(length) })
-  100.0 * (outside_kg / @mean_kg())
+// The percentage of the biomass that comes from the chosen lengths.
+fn Population.percent_from(self, is_chosen: fn(F64) -> Bool) -> F64 {
+  chosen_kg = @average(length => if is_chosen(length) { @curve.mean_kg(length) } else { 0.0 })
+  100.0 * (chosen_kg / @mean_kg())
 }
+
+pub fn Population.extrapolated_percent(self) -> F64 {
+  @percent_from(length => not @curve.covers(length))
+}
+
+pub fn Population.giant_percent(self) -> F64 { @percent_from(length => @curve.is_giant(length)) }
 
 // How many equally weighted fish would tell as much as these do (Kish's effective sample size).
 pub fn Population.effective_size(self) -> F64 {
