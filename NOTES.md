@@ -1,7 +1,6 @@
 # Notes
 
 ## Open questions
-- **Should a fish far longer than any hand-weighed one be left out?** It's taken as real, and counts for up to 100 times as much, since it rarely fits. Three false fish of 136 cm among 2,350 raised the mean by 25%. That passed every limit, with a much wider interval and a warning that the figures "may be low". Leaving them out would hide real giants.
 - **When a track's only two frames disagree, which is right?** The longer, since a bend shortens a fish. So a good frame of 60 cm and a bad one of 78 cm give 78 cm, even if both look straight. With 2% of marks off by a fifth, either way, such tracks read 1.8% heavy. Dropping them would break rule 2. Or a mid-body point could be required to lie near halfway, which would expose the bad mark. Today it may even lie beyond the tail.
 - **Should the crew say how the survey was filmed?** One row for each fish is corrected as stills. If a tracker keeps just one frame of each passing fish, a simulated pen reads 2.2% heavy. It reads 2.4% heavy in video if speed is in proportion to length. Neither is in the interval.
 - **Should a long gap in a track start a new fish?** It doesn't, so a tracker that reuses names merges fish with no warning. 3,000 tracks under 150 names gave 150 fish, 2% heavier. Splitting at a gap would count a returning fish twice.
@@ -18,6 +17,7 @@
 5. A longer fish never counts for less than a shorter one, so a pen doesn't look light because its large fish didn't fit in the frame.
 6. The biomass is the mean weight times the stock count, and every figure lies inside its own interval.
 7. No curve is ever fitted to a fish whose condition factor is outside 0.5 to 2.5.
+8. No biomass is given when giants would make up more of it than the limit.
 
 ## Other rules
 - A track name is one fish throughout the file, and a fish that returns under a new name counts again. Two rows with the same track and frame are refused as bad input.
@@ -27,5 +27,6 @@
 - A chance of fitting under 1% is taken as 1%. The report warns if that applies to the longest measured or hand-weighed fish.
 - A condition factor within 1e-14 of a limit counts as on it, so that rounding can't refuse a fish that's exactly there. A length or weight that isn't a number above 0 is refused as such, by its column and line.
 - The curve needs at least three hand-weighed fish, of more than one length, whose weights rise with length. Their range includes both its ends, to the nearest millimeter, rounded as lengths are printed.
+- Giants whose lengths are the same to the millimeter are named in the order of their names' bytes, so `10` comes before `9`. Only the first limit that's broken is given as the reason, so giants aren't named if one of the other three is.
 - Fish of one length are spread over the size classes as the hand-weighed fish scatter about the curve. A class includes its lower boundary. Numbers are rounded by largest remainder, and a tie goes to the lighter class.
 - The same input always gives the same estimate, whatever the order of the sightings.

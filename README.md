@@ -36,7 +36,8 @@ For that simulated survey, it prints:
 `../tmp/main lengths sightings.csv --rig rig.json` lists each fish's length as CSV. `../tmp/main estimate --help` lists the options, which can change each threshold below.
 
 - **A sighting is rejected** if it isn't wholly in both frames, if a point is over 5 pixels from where the cameras agree on it, if it's outside the rig's distances, if it's turned over 30° from side-on, or if it's bent. It's bent if its middle bulges by over 8% of its length, or if it's over 5% shorter than its track's median. With an even number of frames, that's the longer of the middle two.
-- **No biomass is given** if under 100 fish were measured, if over 10% of them are outside the hand-weighed lengths, or if those would make up over 25% of the biomass.
+- **No biomass is given** if under 100 fish were measured, if over 10% of them are outside the hand-weighed lengths, or if those would make up over 25% of the biomass. After those three, it's also withheld if giants would make up over 2% of it, once corrected. Only `--max-giants PERCENT` changes that limit.
+- **A giant** is a measured fish that's over a quarter longer than the longest hand-weighed one, both to the nearest millimeter. The summary counts any giants. If they withhold the biomass, the reason names the tracks of the ten longest, so that the crew can look at the footage. A giant is still measured and listed, and within the limit it counts like any other fish. A false fish that's too short to be a giant gets through.
 - **It exits** with 0 on success, 1 if the biomass is withheld, 2 for bad input and 3 if output was lost.
 
 ## The input
@@ -73,6 +74,7 @@ Proved, for the figures that the report is printed from, in any run that finishe
 | No curve is fitted to a fish whose condition factor is outside 0.5 to 2.5, give or take 1e-14 for rounding. | That every plausible fish is accepted and used, and the line that a refusal names. |
 | The hand-weighed range runs from the shortest hand-weighed fish to the longest. | The curve itself, and which samples can't give one. |
 | There's no biomass if too few fish were measured, too many are outside that range, or too much of it is extrapolated. None of those reasons is given falsely. | Working out how much is extrapolated. Also that a survey which passes gets a biomass, since one can still be withheld as too large to be real. |
+| There's no biomass if giants make up more of it than their limit. That's the reason given exactly when they do, and the other three limits are met. | Which fish are giants, working out their share, and counting and naming them. |
 | The limits and the stock count that those rules use are the ones in the options. | Reading the command line, the defaults, and the class boundaries. |
 | The numbers in the size classes add up exactly to the stock count, and none is negative. | How the fish are shared among the classes. |
 | The biomass is exactly the mean weight times the stock count. The mean, the biomass and each class's number lie inside their own intervals. | The mean itself, and the widths of the intervals. |

@@ -1,10 +1,10 @@
 // Decides whether a survey is good enough to give a biomass, and gives it if so.
 import ./classes { Boundaries, Kilograms, SizeClass, Stock }
-import ./curve { Curve }
+import ./curve { Curve, millimeters }
 import ./measure { Percent }
 import ./population { Margins, Population }
 import ./rig { Rig }
-import ./survey { Survey }
+import ./survey { Fish, Survey }
 
 // One fish has no spread, and so no interval.
 pub type MinFish = Int where it >= 2
@@ -21,6 +21,7 @@ pub type Withheld =
   | too_few_fish
   | too_many_outside
   | too_much_extrapolated(percent: F64)
+  | too_much_from_giants(percent: F64, giants: List<Fish>)
   | out_of_scale  // The figures are too large to hold.
 
 // A weight, and its 95% interval.
@@ -54,6 +55,13 @@ pub fn count_outside(survey: Survey, curve: Curve) -> Int {
   survey.fish.count(fish => not curve.covers(fish.length_m))
 }
 
+// Longest first, and by name if their lengths are the same to the millimeter.
+pub fn giants(survey: Survey, curve: Curve) -> List<Fish> {
+  survey.fish
+    .filter(fish => curve.is_giant(fish.length_m))
+    .sorted_by(fish => (-millimeters(fish.length_m), fish.track[..]))
+}
+
 pub fn Estimate.new(
   rig: Rig,
   survey: Survey,
@@ -79,6 +87,14 @@ pub fn Estimate.new(
     Population(rig, survey.fish, curve).giant_percent() <= F64(standards.max_giants_percent)
   }
 
+  // The giants are blamed just when they're over their limit, and the other three are met.
+  claim if has_enough and is_covered {
+    pen = Population(rig, survey.fish, curve)
+    (fails Withheld.too_much_from_giants(_, _))
+      == (pen.extrapolated_percent() <= F64(standards.max_extrapolated_percent)
+        and pen.giant_percent() > F64(standards.max_giants_percent))
+  }
+
   if survey.fish.size < standards.min_fish { fail Withheld.too_few_fish }
   allowed_outside = survey.fish.size * standards.max_outside_percent / 100
   if count_outside(survey, curve) > allowed_outside { fail Withheld.too_many_outside }
@@ -88,6 +104,12 @@ pub fn Estimate.new(
   if extrapolated.is_nan() { fail Withheld.out_of_scale }
   if extrapolated > F64(standards.max_extrapolated_percent) {
     fail Withheld.too_much_extrapolated(extrapolated)
+  }
+
+  from_giants = pen.giant_percent()
+  if from_giants.is_nan() { fail Withheld.out_of_scale }
+  if from_giants > F64(standards.max_giants_percent) {
+    fail Withheld.too_much_from_giants(from_giants, giants(survey, curve))
   }
 
   margins = pen.margins()

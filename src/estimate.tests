@@ -133,6 +133,6 @@ test "a biomass is given just when giants make up no more of it than the limit" 
   if 100.0 * giant_kg <= F64(limit) * all_kg {
     expect estimate_of(seen, standards) succeeds
   } else {
-    expect estimate_of(seen, standards) fails
+    expect estimate_of(seen, standards) fails :too_much_from_giants(_, _)
   }
 }

@@ -48,12 +48,15 @@ data PenOptions {
   max_outside: Percent = usual_standards.max_outside_percent,
   // how much of the biomass may come from those
   max_extrapolated: Percent = usual_standards.max_extrapolated_percent,
+  // how much of it may come from fish over a quarter longer than any hand-weighed one
+  max_giants: Percent = usual_standards.max_giants_percent,
 }
 
 PenOptions is cli.Cli {
   classes as "--classes KG,KG"
   max_outside as "--max-outside PERCENT"
   max_extrapolated as "--max-extrapolated PERCENT"
+  max_giants as "--max-giants PERCENT"
 }
 
 // Every survey and every estimate is made by the figures on the command line.
@@ -73,6 +76,7 @@ claim before Estimate.new(_, _, _, stock, _, standards) {
       and standards.min_fish == pen.min_fish
       and standards.max_outside_percent == pen.max_outside
       and standards.max_extrapolated_percent == pen.max_extrapolated
+      and standards.max_giants_percent == pen.max_giants
   }
 }
 
@@ -118,6 +122,7 @@ fn print_estimate(cameras: Rig, measured: Survey, pen: PenOptions) {
     min_fish: pen.min_fish,
     max_outside_percent: pen.max_outside,
     max_extrapolated_percent: pen.max_extrapolated,
+    max_giants_percent: pen.max_giants,
   }
 
   found = Estimate(cameras, measured, fitted, pen.stock, pen.classes, standards) catch reason {

@@ -338,3 +338,75 @@ test "a fish that's just a quarter longer than the longest hand-weighed isn't a 
     expect run_command(thirty_command) == CommandResult { stdout: expected }
   })
 }
+
+// The figures are those that the program gave before it knew of giants.
+test "within --max-giants, a giant is listed and counts like any other fish" with scenarios {
+  figures = """
+    Mean weight    4.288 kg (95% interval 3.599 to 5.110)
+                   4.209 kg before correcting for fish that didn't fit
+    Biomass        214,400 kg (95% interval 179,950 to 255,500)
+    Uncertainty    sampling 17.1%, curve 3.6%, calibration not included
+
+    Size class     Share    Fish     95% interval
+    under 3 kg     22.0%  11,010  5,256 to 19,769
+    3 to 4 kg      28.7%  14,352  7,809 to 23,218
+    4 to 5 kg      25.0%  12,494  6,436 to 21,279
+    5 kg and over  24.3%  12,144  5,806 to 21,168
+    Stock                 50,000
+
+    """
+  with_tool(() => {
+    write_roomy_survey(thirty_fish() + [roomy_row("shadow7", 1001.0)])
+    expect run_command("lengths seen --rig rig").stdout.ends_with("\nshadow7,100.1,1\n")
+    for limit in [11, 20, 100] {
+      expect run_command("{thirty_command} --max-giants {limit}")
+        == CommandResult { stdout: "{giant_summary}\n{figures}" }
+    }
+
+    for limit in [0, 10] {
+      outcome = run_command("{thirty_command} --max-giants {limit}")
+      expect (outcome.exit_code, outcome.stdout) == (1, giant_summary)
+      expect outcome.stderr.contains("which is over {limit}% (--max-giants)")
+    }
+
+    for limit in ["-1", "101", "2.5"] {
+      expect run_command("{thirty_command} --max-giants {limit}").exit_code == 2
+    }
+  })
+}
+
+test "the other three limits come before the one on giants" with scenarios {
+  (option, limit) = each(("--min-fish", 32), ("--max-outside", 3), ("--max-extrapolated", 10))
+  with_tool(() => {
+    write_roomy_survey(thirty_fish() + [roomy_row("shadow7", 1001.0)])
+    outcome = run_command("{thirty_command} {option} {limit}")
+    expect (outcome.exit_code, outcome.stdout) == (1, giant_summary)
+    expect outcome.stderr.ends_with("({option})\n")
+  })
+}
+
+test "ten giants are named, longest first and then by name, and the rest are counted"
+    with scenarios {
+  // The first three are all 120.0 cm.
+  longest = [roomy_row("c", 1200.4), roomy_row("a", 1199.6), roomy_row("b", 1200.0)]
+  (others, ending) = each((7, ""), (8, ", and 1 more"), (20, ", and 13 more"))
+  named = "g0 (120.1 cm), a (120.0 cm), b (120.0 cm), c (120.0 cm), g1 (119.1 cm), "
+    + "g2 (118.1 cm), g3 (117.1 cm), g4 (116.1 cm), g5 (115.1 cm), g6 (114.1 cm)"
+  rows =
+    thirty_fish() + longest + List.filled_by(others, n => roomy_row("g{n}", F64(1201 - 10 * n)))
+  with_tool(() => {
+    write_roomy_survey(each(rows, rows.reversed()))
+    outcome = run_command("{thirty_command} --max-outside 100 --max-extrapolated 100")
+    expect outcome.stdout.contains("giants among them: {3 + others}\n")
+    expect outcome.stderr.ends_with("footage of: {named}{ending}\n")
+  })
+}
+
+test "a giant's name can't send commands to the terminal" with scenarios {
+  with_tool(() => {
+    escape = Char(u8(27))
+    write_roomy_survey(thirty_fish() + [roomy_row("b{escape}[2J", 1001.0)])
+    reason = run_command(thirty_command).stderr
+    expect reason.ends_with("[2J (100.1 cm)\n") and not reason.contains("{escape}")
+  })
+}

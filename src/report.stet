@@ -7,7 +7,9 @@ import ./curve { Curve, millimeters }
 import ./estimate { Estimate, Figure, Standards, Withheld }
 import ./measure { Rejection }
 import ./population { Margins }
-import ./survey { Survey }
+import ./survey { Fish, Survey }
+
+const most_giants_named = 10
 
 pub fn lengths_csv(survey: Survey) -> Text {
   var sheet = csv.Writer.for_people(',', line_ending: :lf)
@@ -51,9 +53,14 @@ pub fn curve_summary(survey: Survey, curve: Curve) -> Text {
   formula = "kg = {curve.mean_kg(1.0).to_fixed(3)} * meters^{curve.exponent.to_fixed(3)}"
   range = "{centimeters(curve.shortest_m)} to {centimeters(curve.longest_m)} cm"
   outside = estimate.count_outside(survey, curve)
-  line("Hand-weighed", "{curve.sample_count.with_commas()} fish, {range}")
+  var text = line("Hand-weighed", "{curve.sample_count.with_commas()} fish, {range}")
     + line("", "measured fish outside that range: {outside.with_commas()}")
-    + line("Weight curve", "{formula}, with {percent(curve.scatter)} scatter")
+  giants = estimate.giants(survey, curve).size
+  if giants > 0 {
+    text += line("", "giants among them: {giants.with_commas()}")
+  }
+
+  text + line("Weight curve", "{formula}, with {percent(curve.scatter)} scatter")
 }
 
 pub fn figures(found: Estimate) -> Text {
@@ -113,9 +120,20 @@ pub fn why_withheld(reason: Withheld, standards: Standards) -> Text {
     :too_much_extrapolated(share) =>
       "{rounded_up(share)}% of it would come from fish outside the hand-weighed range, "
         + "which is over {standards.max_extrapolated_percent}% (--max-extrapolated)"
+    :too_much_from_giants(share, giants) => "{rounded_up(share)}% of it would come from giants, "
+      + "which is over {standards.max_giants_percent}% (--max-giants), "
+      + "so check the footage of: {giant_tracks(giants)}"
     :out_of_scale =>
       "the figures are too large to be real, so check the samples and the stock count"
   }
+}
+
+fn giant_tracks(giants: [Fish]) -> Text {
+  named = giants.first_items(most_giants_named)
+  var parts = named.map(fish => "{fish.track} ({centimeters(fish.length_m)} cm)")
+  more = giants.size - named.size
+  if more > 0 { parts.push("and {more.with_commas()} more") }
+  parts.join(", ")
 }
 
 // So that a share that's just over a limit doesn't look equal to it.

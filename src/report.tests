@@ -19,12 +19,14 @@ test "each source of uncertainty is printed under its own name" {
 
 test "a share that's over its limit is always printed as over it, and to within a tenth" {
   for limit in 0..100 {
-    standards = Standards { max_extrapolated_percent: limit }
+    standards = Standards { max_extrapolated_percent: limit, max_giants_percent: limit }
     for excess in [1e-13, 0.001, 0.049, 0.05, 0.11, 0.99] {
       share = F64(limit) + excess
-      message = why_withheld(:too_much_extrapolated(share), standards)
-      printed = message.cut('%').0.to_float() else panic("it starts with the share")
-      expect printed > F64(limit) and printed.is_near(share, 0.1)
+      for reason in [Withheld.too_much_extrapolated(share), :too_much_from_giants(share, [])] {
+        message = why_withheld(reason, standards)
+        printed = message.cut('%').0.to_float() else panic("it starts with the share")
+        expect printed > F64(limit) and printed.is_near(share, 0.1)
+      }
     }
   }
 }

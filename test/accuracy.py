@@ -81,7 +81,7 @@ def check(is_video, seed):
     # Filming is slow, so each small survey draws its fish from the large one's. Now and then one
     # would rightly be withheld for its hand-weighed range, so those limits are lifted.
     def surveys(count, samples, tracks):
-        options = "--max-outside 100 --max-extrapolated 100"
+        options = "--max-outside 100 --max-extrapolated 100 --max-giants 100"
         return [estimate(weigh(rng, samples), rng.choices(filmed, k=tracks), options)
                 for _ in range(count)]
 
