@@ -410,3 +410,28 @@ test "a giant's name can't send commands to the terminal" with scenarios {
     expect reason.ends_with("[2J (100.1 cm)\n") and not reason.contains("{escape}")
   })
 }
+
+// Fish b has a mid-body point in one of its frames. Fish d's only one is in a frame that's bent.
+test "both commands count each fish with no mid-body point in its used frames" with scenarios {
+  summary = """
+    Sightings      7 used, 1 rejected
+                   bent: 1
+    Fish measured  5
+                   not checked for a bend (no mid-body point): 3
+
+    """
+  with_tool(() => {
+    write_roomy_survey([
+      roomy_row("a", 600.0, 1, ",,,"),
+      roomy_row("a", 600.0, 2, ",,,"),
+      roomy_row("b", 700.0, 1, ",,,"),
+      roomy_row("b", 700.0, 2),
+      roomy_row("c", 650.0, 1, ",,,"),
+      roomy_row("d", 750.0, 1, ",,,"),
+      roomy_row("d", 750.0, 2, "1100,690,900,690"),
+      roomy_row("e", 660.0),
+    ])
+    expect run_command("lengths seen --rig rig").stderr == summary
+    expect run_command(estimate_command).stdout.starts_with("{summary}Hand-weighed")
+  })
+}
