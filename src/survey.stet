@@ -37,13 +37,15 @@ spec fn Fish.is_measured_from(self, poses: [Pose]) -> Bool {
   0 < poses.size
     and @frames == poses.size
     and identical(@length_m, median(poses.map(pose => pose.length_m())))
+    and @is_bend_checked == (any pose in poses { pose.mid is not none })
 }
 
 pub fn Survey.new(rig: Rig, sightings: [Sighting], tolerances: Tolerances) -> Survey {
   // Every sighting is either used or rejected.
   claim result.fish.sum(fish => fish.frames) + result.rejections.size == sightings.size
 
-  // A length comes from all of its track's trusted poses, and from nothing else.
+  // A length comes from all of its track's trusted poses, and from nothing else. The fish counts as
+  // checked for a bend just if one of those has a mid-body point.
   claim every fish in result.fish {
     fish.is_measured_from(
       trusted(rig, sightings.filter(seen => seen.track == fish.track), tolerances)

@@ -109,3 +109,23 @@ test "a track's length is the median of its straight, side-on frames" (
     expect fish.length_m.is_near(F64(middle_two) / 2000.0, 1e-9) and fish.frames == kept.size
   }
 }
+
+// A fish that swims with its back arched looks just like a straight one, but for the mid-body
+// point.
+test "a fish counts as checked for a bend just if arching it would have got a frame rejected" (
+  rows: List<(Notch, Bool)>,
+) {
+  [straight, arched] = [Posture.level, :arched].map(posture => {
+    seen = List.filled_by(rows.size, at => {
+      (notch, has_mid) = rows[at]
+      sighting = posed(F64(600 + notch) / 1000.0, posture, at)
+      Sighting { ..sighting, mid: if has_mid { sighting.mid } else { none } }
+    })
+
+    survey_of(seen)
+  }) else panic("there are two postures")
+
+  expect straight.rejections == []
+  expect straight.fish.any(fish => fish.is_bend_checked) == arched.rejections.has(:bent)
+  expect not arched.fish.any(fish => fish.is_bend_checked)
+}
