@@ -4,7 +4,6 @@
 - **When a track's only two frames disagree, which is right?** The longer, since a bend shortens a fish. So a good frame of 60 cm and a bad one of 78 cm give 78 cm, even if both look straight. With 2% of marks off by a fifth, either way, such tracks read 1.8% heavy. Dropping them would break rule 2. Or a mid-body point could be required to lie near halfway, which would expose the bad mark. Today it may even lie beyond the tail.
 - **Should the crew say how the survey was filmed?** One row for each fish is corrected as stills. If a tracker keeps just one frame of each passing fish, a simulated pen reads 2.2% heavy. It reads 2.4% heavy in video if speed is in proportion to length. Neither is in the interval.
 - **Should a long gap in a track start a new fish?** It doesn't, so a tracker that reuses names merges fish with no warning. 3,000 tracks under 150 names gave 150 fish, 2% heavier. Splitting at a gap would count a returning fish twice.
-- **How can a nose and a tail show a bend?** In one frame they can't. So a sighting may also have a mid-body point, and a frame that's much shorter than the rest of its track counts as bent. A fish with one frame and no mid-body point is kept, and the report says how many there were. Should those be rejected instead? A fish that's bent in all of its frames is kept too if it has no mid-body point, and the report doesn't count it. That includes a file whose four `mid` columns all have other names, such as `left_middle_x`, since unknown columns are ignored.
 - **How few is "too few", and how many is "too many"?** The defaults are under 100 fish, and over 10% of them outside the hand-weighed lengths. Both are options. The first counts fish and not frames, since a hundred frames of one fish say nothing about the pen.
 - **Should "too many" also go by weight?** One bad mark that looks like a giant fish can inflate the biomass while being a tiny share of the lengths. So it is also withheld if over 25% of it would come from outside the hand-weighed range. `--max-extrapolated 100` turns that off.
 - **Should the mean and the size classes be shown when the biomass isn't?** They're withheld too, since either gives the biomass by one multiplication.
@@ -22,6 +21,7 @@
 ## Other rules
 - A track name is one fish throughout the file, and a fish that returns under a new name counts again. Two rows with the same track and frame are refused as bad input.
 - A fish's length is the median of its usable frames, each measured straight from nose to tail. The angle is taken against the left camera's image plane, so a fish may climb or dive at any slope.
+- Unknown columns are ignored, so a file whose four `mid` columns all have other names is read as having no mid-body points.
 - A mark isn't used where the calibration folds the picture back, or squeezes it to under 15%, as it may in a wide lens's corners. The report counts it under "the cameras disagree".
 - In stills, a fish counts in inverse proportion to the volume in which it fits. The further the survey's fish were followed across the view, the milder the correction, since a passing fish has many chances to fit.
 - A chance of fitting under 1% is taken as 1%. The report warns if that applies to the longest measured or hand-weighed fish.

@@ -44,7 +44,7 @@ For that simulated survey, it prints:
 
 example/ has one of each file.
 
-**Sightings** is a CSV file with a row for each fish in each frame, in any order. `track` names the fish, and `frame` is a whole number. The other columns are pixels from the top left corner: `left_nose_x`, `left_nose_y`, `right_nose_x` and `right_nose_y`, and the same four for `tail`. Four more for `mid`, a point halfway along the spine, are optional, but without them a bend can't be seen in a single frame, or in a fish that's bent in most of its frames. Leave a cell empty for a point that wasn't seen.
+**Sightings** is a CSV file with a row for each fish in each frame, in any order. `track` names the fish, and `frame` is a whole number. The other columns are pixels from the top left corner: `left_nose_x`, `left_nose_y`, `right_nose_x` and `right_nose_y`, and the same four for `tail`. Four more for `mid`, a point halfway along the spine, are optional, but without them a bend can't be seen in a single frame, or in a fish that's bent in most of its frames. A fish with no mid-body point in any of its used sightings is kept, and both commands count it as "not checked for a bend". Leave a cell empty for a point that wasn't seen.
 
 **Samples** is a CSV file of hand-weighed fish, with `length_cm` and `weight_kg`. Measure them between the same points that the cameras mark, and include the pen's smallest and largest. Each one's condition factor, 100,000 × kg / cm³, has to be from 0.5 to 2.5, both included. Otherwise the file is bad input, and the message gives the first such line. No row is dropped, and no option lifts this limit. A slip that leaves a plausible fish, such as 6.32 for 3.62 kg, still gets through.
 
@@ -70,7 +70,7 @@ Proved, for the figures that the report is printed from, in any run that finishe
 |-|-|
 | No track gives more than one fish, and the used and the rejected sightings add up to all that were read. | Reading the file, and handing on all of its rows. |
 | A sighting is only used if it's in both frames, the cameras agree on it, and it's within the rig's distances and the limit on angle. If both cameras saw its middle, it's within the limit on bulge too. Every such sighting is used, unless it's too much shorter than a yardstick frame of its track. | Triangulation, which includes undoing the lenses' distortion. That the yardstick is the median, that the formulas for length, angle and bulge are the right ones, and the reason that's given for a rejection. |
-| A track gives a fish exactly when it has such a sighting. Its length is the median of those that were used, and of no others. | Taking a median. |
+| A track gives a fish exactly when it has such a sighting. Its length is the median of those that were used, and of no others. It's marked as checked for a bend exactly when one of those has a mid-body point. | Taking a median, and counting the fish that weren't checked. |
 | No curve is fitted to a fish whose condition factor is outside 0.5 to 2.5, give or take 1e-14 for rounding. | That every plausible fish is accepted and used, and the line that a refusal names. |
 | The hand-weighed range runs from the shortest hand-weighed fish to the longest. | The curve itself, and which samples can't give one. |
 | There's no biomass if too few fish were measured, too many are outside that range, or too much of it is extrapolated. None of those reasons is given falsely. | Working out how much is extrapolated. Also that a survey which passes gets a biomass, since one can still be withheld as too large to be real. |

@@ -36,7 +36,7 @@ test "lengths lists each fish once, and accounts for every sighting" with scenar
                    badly angled: 1
                    bent: 1
     Fish measured  2
-                   not checked for a bend (one frame, no mid-body point): 1
+                   not checked for a bend (no mid-body point): 2
 
     """
   with_tool(() => {
@@ -115,7 +115,7 @@ test "estimate prints the whole report" with scenarios {
   expected = """
     Sightings      100 used, 0 rejected
     Fish measured  100
-                   not checked for a bend (one frame, no mid-body point): 100
+                   not checked for a bend (no mid-body point): 100
     Hand-weighed   3 fish, 50.0 to 80.0 cm
                    measured fish outside that range: 0
     Weight curve   kg = 10.000 * meters^3.000, with 0.0% scatter

@@ -40,10 +40,7 @@ pub fn survey_summary(survey: Survey) -> Text {
   text += line("Fish measured", survey.fish.size.with_commas())
   unchecked = survey.fish.count(fish => not fish.is_bend_checked)
   if unchecked > 0 {
-    text += line(
-      "",
-      "not checked for a bend (one frame, no mid-body point): {unchecked.with_commas()}",
-    )
+    text += line("", "not checked for a bend (no mid-body point): {unchecked.with_commas()}")
   }
 
   text

@@ -167,7 +167,7 @@ fn combine(track: Str, poses: [Pose]) -> Fish {
     frames: poses.size,
     heading: (middle.nose - middle.tail) / middle.length_m(),
     travel_m: travel_m(poses),
-    is_bend_checked: poses.size > 1 or middle.mid is not none,
+    is_bend_checked: poses.any(pose => pose.mid is not none),
   }
 }
 

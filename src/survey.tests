@@ -19,9 +19,9 @@ test "a frame that's over 5% shorter than its track is bent" {
   expect found.fish[0].length_m.is_near(0.6, 1e-9)
 }
 
-test "a bend can be seen with a second frame or a mid-body point" {
+test "a fish is checked for a bend by a mid-body point, and not by a second frame" {
   expect not one_track([0.6]).fish[0].is_bend_checked
-  expect one_track([0.6, 0.6]).fish[0].is_bend_checked
+  expect not one_track([0.6, 0.6]).fish[0].is_bend_checked
   with_mid = Sighting { ..side_on(0.6), mid: pixels_of(vec3(0.1, 0.0, 1.0)) }
   expect survey_of([with_mid]).fish[0].is_bend_checked
 }

@@ -30,6 +30,12 @@ diff report.txt out
 expect_exit 1 estimate sightings.csv --min-fish 125
 expect_text err 'no biomass: fewer than 125 fish'
 
+# Columns with other names are ignored, so every fish loses its mid-body points.
+sed '1s/_mid_/_middle_/g' sightings.csv > renamed.csv
+expect_exit 0 estimate renamed.csv
+expect_text out 'Fish measured  125'
+expect_text out 'not checked for a bend (no mid-body point): 125'
+
 # A million sightings: the example's 124 fish, each under 2,000 names.
 awk 'NR == 1 { print; next } { for (i = 0; i < 2000; i++) print i "-" $0 }' sightings.csv > large.csv
 expect_exit 0 estimate large.csv
