@@ -1,12 +1,7 @@
 # Notes
 
 ## Open questions
-- **When a track's only two frames disagree, which is right?** The longer, since a bend shortens a fish. So a good frame of 60 cm and a bad one of 78 cm give 78 cm, even if both look straight. With 2% of marks off by a fifth, either way, such tracks read 1.8% heavy. Dropping them would break rule 2. Or a mid-body point could be required to lie near halfway, which would expose the bad mark. Today it may even lie beyond the tail.
-- **Should the crew say how the survey was filmed?** One row for each fish is corrected as stills. If a tracker keeps just one frame of each passing fish, a simulated pen reads 2.2% heavy. It reads 2.4% heavy in video if speed is in proportion to length. Neither is in the interval.
-- **Should a long gap in a track start a new fish?** It doesn't, so a tracker that reuses names merges fish with no warning. 3,000 tracks under 150 names gave 150 fish, 2% heavier. Splitting at a gap would count a returning fish twice.
-- **How few is "too few", and how many is "too many"?** The defaults are under 100 fish, and over 10% of them outside the hand-weighed lengths. Both are options. The first counts fish and not frames, since a hundred frames of one fish say nothing about the pen.
-- **Should "too many" also go by weight?** One bad mark that looks like a giant fish can inflate the biomass while being a tiny share of the lengths. So it is also withheld if over 25% of it would come from outside the hand-weighed range. `--max-extrapolated 100` turns that off.
-- **Should the mean and the size classes be shown when the biomass isn't?** They're withheld too, since either gives the biomass by one multiplication.
+None.
 
 ## Rules that must always hold
 1. A fish followed through several frames counts once.
@@ -19,11 +14,11 @@
 8. No biomass is given when giants would make up more of it than the limit.
 
 ## Other rules
-- A track name is one fish throughout the file, and a fish that returns under a new name counts again. Two rows with the same track and frame are refused as bad input.
-- A fish's length is the median of its usable frames, each measured straight from nose to tail. The angle is taken against the left camera's image plane, so a fish may climb or dive at any slope.
+- A track name is one fish throughout the file, however long its gaps, and a fish that returns under a new name counts again. Two rows with the same track and frame are refused as bad input.
+- A fish's length is the median of its usable frames, each measured straight from nose to tail. The angle is taken against the left camera's image plane, so a fish may climb or dive at any slope. A mid-body point is only judged by its distance from the line through those two, so it needn't be near halfway.
 - Unknown columns are ignored, so a file whose four `mid` columns all have other names is read as having no mid-body points.
 - A mark isn't used where the calibration folds the picture back, or squeezes it to under 15%, as it may in a wide lens's corners. The report counts it under "the cameras disagree".
-- In stills, a fish counts in inverse proportion to the volume in which it fits. The further the survey's fish were followed across the view, the milder the correction, since a passing fish has many chances to fit.
+- The crew doesn't say how it filmed, and one row for each fish is taken as stills. In stills, a fish counts in inverse proportion to the volume in which it fits. The further the survey's fish were followed across the view, the milder the correction, since a passing fish has many chances to fit.
 - A chance of fitting under 1% is taken as 1%. The report warns if that applies to the longest measured or hand-weighed fish.
 - A condition factor within 1e-14 of a limit counts as on it, so that rounding can't refuse a fish that's exactly there. A length or weight that isn't a number above 0 is refused as such, by its column and line.
 - The curve needs at least three hand-weighed fish, of more than one length, whose weights rise with length. Their range includes both its ends, to the nearest millimeter, rounded as lengths are printed.

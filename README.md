@@ -35,8 +35,9 @@ For that simulated survey, it prints:
 
 `../tmp/main lengths sightings.csv --rig rig.json` lists each fish's length as CSV. `../tmp/main estimate --help` lists the options, which can change each threshold below.
 
-- **A sighting is rejected** if it isn't wholly in both frames, if a point is over 5 pixels from where the cameras agree on it, if it's outside the rig's distances, if it's turned over 30° from side-on, or if it's bent. It's bent if its middle bulges by over 8% of its length, or if it's over 5% shorter than its track's median. With an even number of frames, that's the longer of the middle two.
+- **A sighting is rejected** if it isn't wholly in both frames, if a point is over 5 pixels from where the cameras agree on it, if it's outside the rig's distances, if it's turned over 30° from side-on, or if it's bent. It's bent if its middle bulges by over 8% of its length, or if it's over 5% shorter than its track's median. With an even number of frames, that's the longer of the middle two. So an overlong mark can win a two-frame track: a good frame of 60 cm and a bad one of 78 cm give 78 cm.
 - **No biomass is given** if under 100 fish were measured, if over 10% of them are outside the hand-weighed lengths, or if those would make up over 25% of the biomass. After those three, it's also withheld if giants would make up over 2% of it, once corrected. Only `--max-giants PERCENT` changes that limit.
+- **The mean and the size classes** are withheld with the biomass, since either would give it away.
 - **A giant** is a measured fish that's over a quarter longer than the longest hand-weighed one, both to the nearest millimeter. The summary counts any giants. If they withhold the biomass, the reason names the tracks of the ten longest, so that the crew can look at the footage. A giant is still measured and listed, and within the limit it counts like any other fish. A false fish that's too short to be a giant gets through.
 - **It exits** with 0 on success, 1 if the biomass is withheld, 2 for bad input and 3 if output was lost.
 
