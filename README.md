@@ -33,7 +33,7 @@ For that simulated survey, it prints:
     6 kg and over   5.3%    6,376   2,596 to 13,201
     Stock                 120,000
 
-`../tmp/main lengths sightings.csv --rig rig.json` lists each fish's length as CSV. `../tmp/main estimate --help` lists the options, which can change each threshold below.
+`../tmp/main lengths sightings.csv --rig rig.json` lists each fish's length as CSV. `../tmp/main estimate --help` lists the options, which can change the limits for rejecting a sighting and for withholding the biomass.
 
 - **A sighting is rejected** if it isn't wholly in both frames, if a point is over 5 pixels from where the cameras agree on it, if it's outside the rig's distances, if it's turned over 30° from side-on, or if it's bent. It's bent if its middle bulges by over 8% of its length, or if it's over 5% shorter than its track's median. With an even number of frames, that's the longer of the middle two. So an overlong mark can win a two-frame track: a good frame of 60 cm and a bad one of 78 cm give 78 cm.
 - **No biomass is given** if under 100 fish were measured, if over 10% of them are outside the hand-weighed lengths, or if those would make up over 25% of the biomass. After those three, it's also withheld if giants would make up over 2% of it, once corrected. Only `--max-giants PERCENT` changes that limit.
