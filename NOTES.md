@@ -12,9 +12,12 @@ None.
 6. The biomass is the mean weight times the stock count, and every figure lies inside its own interval.
 7. No curve is ever fitted to a fish whose condition factor is outside 0.5 to 2.5.
 8. No biomass is given when giants would make up more of it than the limit.
+9. A withheld survey shows no weight, and never affects a forecast's figures.
+10. No forecast reaches further ahead than its surveys reach back.
+11. A forecast's classes add up exactly to the stock, and its biomass is its mean times the stock.
 
 ## Other rules
-- A track name is one fish throughout the file, however long its gaps, and a fish that returns under a new name counts again. Two rows with the same track and frame are refused as bad input.
+- A track name is one fish throughout its recording, however long its gaps, and a fish that returns under a new name counts again. Two rows with the same track and frame are refused as bad input.
 - A fish's length is the median of its usable frames, each measured straight from nose to tail. The angle is taken against the left camera's image plane, so a fish may climb or dive at any slope. A mid-body point is only judged by its distance from the line through those two, so it needn't be near halfway.
 - Unknown columns are ignored, so a file whose four `mid` columns all have other names is read as having no mid-body points.
 - A mark isn't used where the calibration folds the picture back, or squeezes it to under 15%, as it may in a wide lens's corners. The report counts it under "the cameras disagree".
@@ -22,6 +25,10 @@ None.
 - A chance of fitting under 1% is taken as 1%. The report warns if that applies to the longest measured or hand-weighed fish.
 - A condition factor within 1e-14 of a limit counts as on it, so that rounding can't refuse a fish that's exactly there. A length or weight that isn't a number above 0 is refused as such, by its column and line.
 - The curve needs at least three hand-weighed fish, of more than one length, whose weights rise with length. Their range includes both its ends, to the nearest millimeter, rounded as lengths are printed.
-- Giants whose lengths are the same to the millimeter are named in the order of their names' bytes, so `10` comes before `9`. Only the first limit that's broken is given as the reason, so giants aren't named if one of the other three is.
+- Giants whose lengths are the same to the millimeter are named in the order of their names' bytes, so `10` comes before `9`, and then in that of their recordings' names. Only the first limit that's broken is given as the reason, so giants aren't named if one of the other three is.
 - Fish of one length are spread over the size classes as the hand-weighed fish scatter about the curve. A class includes its lower boundary. Numbers are rounded by largest remainder, and a tie goes to the lighter class.
-- The same input always gives the same estimate, whatever the order of the sightings.
+- The same input always gives the same estimate, whatever the order of the sightings, or of the rows in a list of surveys.
+- A list of surveys may name a recording in any folder, with `..` or from the root. Its blank rows are skipped, but count in a line's number. A list with no rows prints nothing, and gives no forecast.
+- A fault in the list's rows is reported before a forecast date that's too early. A withheld survey's date counts as listed.
+- A fitted line that gains no more than 1e-12 of its height across the used surveys doesn't rise, so that rounding can't give a level one a forecast.
+- After the three refusals, there's also no forecast, with exit 1, if its figures are too large to hold, or the latest good survey's mean is 0.000 kg, which can't be scaled.
