@@ -59,7 +59,7 @@ pub fn count_outside(survey: Survey, curve: Curve) -> Int {
 pub fn giants(survey: Survey, curve: Curve) -> List<Fish> {
   survey.fish
     .filter(fish => curve.is_giant(fish.length_m))
-    .sorted_by(fish => (-millimeters(fish.length_m), fish.track[..]))
+    .sorted_by(fish => (-millimeters(fish.length_m), fish.track[..], fish.recording[..]))
 }
 
 pub fn Estimate.new(

@@ -136,3 +136,17 @@ test "a biomass is given just when giants make up no more of it than the limit" 
     expect estimate_of(seen, standards) fails :too_much_from_giants(_, _)
   }
 }
+
+test "the order of pooled recordings changes nothing, even if their names and lengths are alike" {
+  [level, diving] = [vec3(0.3125, 0.0, 0.0), vec3(0.1875, 0.25, 0.0)].map(half => {
+    center = vec3(0.125, 0.0, 1.0)
+    seen = List.filled_by(50, n => sighting_of(center + half, center - half, "{n}"))
+    Survey(plain_rig, seen + shoal(1, 0.5), Tolerances {})
+  }) else panic("there are two headings")
+
+  expect level.fish[0].length_m == diving.fish[0].length_m
+  forward = survey.pool(Map.of_pairs([("a", level), ("b", diving)]))
+  backward = survey.pool(Map.of_pairs([("b", diving), ("a", level)]))
+  expect Population(plain_rig, forward.fish, cube_law)
+    == Population(plain_rig, backward.fish, cube_law)
+}

@@ -127,10 +127,15 @@ pub fn why_withheld(reason: Withheld, standards: Standards) -> Text {
 
 fn giant_tracks(giants: [Fish]) -> Text {
   named = giants.first_items(most_giants_named)
-  var parts = named.map(fish => "{fish.track} ({centimeters(fish.length_m)} cm)")
+  var parts = named.map(giant_track)
   more = giants.size - named.size
   if more > 0 { parts.push("and {more.with_commas()} more") }
   parts.join(", ")
+}
+
+fn giant_track(fish: Fish) -> Text {
+  place = if fish.recording.is_empty() { "" } else { " in {fish.recording}" }
+  "{fish.track} ({centimeters(fish.length_m)} cm){place}"
 }
 
 // So that a share that's just over a limit doesn't look equal to it.

@@ -1,4 +1,7 @@
+import vectors { vec3 }
 import ./curve { Sample }
+import ./fixtures { cube_law, plain_rig, sighting_of }
+import ./measure { Tolerances }
 
 test "the range that's printed is the one that fish are judged by, even for half millimeters" {
   for mm in 400..600 {
@@ -29,4 +32,12 @@ test "a share that's over its limit is always printed as over it, and to within 
       }
     }
   }
+}
+
+test "pooled giants are named with their recordings, which settle a tie" {
+  giant = sighting_of(vec3(0.75, 0.0, 1.45), vec3(-0.55, 0.0, 1.45), "7")
+  part = Survey(plain_rig, [giant], Tolerances {})
+  pooled = survey.pool(Map.of_pairs([("pm.csv", part), ("am.csv", part)]))
+  expect giant_tracks(estimate.giants(pooled, cube_law))
+    == "7 (130.0 cm) in am.csv, 7 (130.0 cm) in pm.csv"
 }

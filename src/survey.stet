@@ -11,13 +11,16 @@ pub data Fish {
   heading: Vector,  // a unit vector from tail to nose
   travel_m: F64,    // how far it was followed
   is_bend_checked: Bool,
+  recording: Text = "",  // It's only named once its survey is pooled.
 }
 
 // `rejections` has the reason for each sighting that wasn't used.
 pub type Survey { pub readonly fish: List<Fish>, pub readonly rejections: List<Rejection> }
-  // No fish counts twice.
+  // No fish counts twice. A track name means one fish only within its own recording.
   claim every i in 0..@fish.size {
-    every j in 0..i { @fish[i].track != @fish[j].track }
+    every j in 0..i {
+      @fish[i].track != @fish[j].track or @fish[i].recording != @fish[j].recording
+    }
   }
 
 // The good poses that aren't much shorter than the upper median of them all.
@@ -41,6 +44,9 @@ spec fn Fish.is_measured_from(self, poses: [Pose]) -> Bool {
 }
 
 pub fn Survey.new(rig: Rig, sightings: [Sighting], tolerances: Tolerances) -> Survey {
+  // The fish all have the same recording, so no track gives two.
+  claim every fish in result.fish { fish.recording == "" }
+
   // Every sighting is either used or rejected.
   claim result.fish.sum(fish => fish.frames) + result.rejections.size == sightings.size
 
@@ -67,7 +73,7 @@ pub fn Survey.new(rig: Rig, sightings: [Sighting], tolerances: Tolerances) -> Su
   proof sum_by_groups(sightings, sighting => sighting.track, tracks, _ => 1)
   var fish = List<Fish>(), rejections = List<Rejection>()
   for name, track in tracks {
-    invariant every one in fish { not _rest.has(one.track) }
+    invariant every one in fish { not _rest.has(one.track) and one.recording == "" }
     invariant every one in fish {
       one.is_measured_from(
         trusted(rig, sightings.filter(seen => seen.track == one.track), tolerances)
@@ -93,6 +99,22 @@ pub fn Survey.new(rig: Rig, sightings: [Sighting], tolerances: Tolerances) -> Su
 
     poses = usable_poses(rig, track, tolerances, edit rejections)
     if not poses.is_empty() { fish.push(combine(name, poses)) }
+  }
+
+  Survey { fish, rejections }
+}
+
+// Joins the surveys of several recordings, which are given by name.
+pub fn pool(recordings: Map<Text, Survey>) -> Survey {
+  require every _, part in recordings { part.fish.all(fish => fish.recording == "") }
+
+  // No fish is lost, even if another recording has a track of the same name.
+  claim result.fish.size == recordings.values().sum(part => part.fish.size)
+
+  var fish = List<Fish>(), rejections = List<Rejection>()
+  for recording, part in recordings {
+    fish.append(part.fish.map(one => Fish { ..one, recording }))
+    rejections.extend(part.rejections)
   }
 
   Survey { fish, rejections }
@@ -158,7 +180,7 @@ proof fn typical_is_long_enough(length_m: F64, shortfall: Percent) {
 
 fn combine(track: Str, poses: [Pose]) -> Fish {
   require not poses.is_empty()
-  claim result.track == track and result.is_measured_from(poses)
+  claim result.track == track and result.recording == "" and result.is_measured_from(poses)
 
   middle = poses[poses.size / 2]
   Fish {

@@ -129,3 +129,10 @@ test "a fish counts as checked for a bend just if arching it would have got a fr
   expect straight.fish.any(fish => fish.is_bend_checked) == arched.rejections.has(:bent)
   expect not arched.fish.any(fish => fish.is_bend_checked)
 }
+
+test "a track name that's in two recordings is two fish" {
+  pooled = pool(Map.of_pairs([("am", one_track([0.5, 0.5, 0.4])), ("pm", one_track([0.7, 0.6]))]))
+  expect pooled.fish.map(fish => "{fish.recording} {fish.track} {fish.length_m.to_fixed(3)}")
+    == ["am a 0.500", "pm a 0.700"]
+  expect pooled.rejections == [:bent, :bent]
+}
