@@ -1,7 +1,9 @@
 // Simple rigs for the tests, whose pixels are worked out without the program's own geometry.
+import time { Date }
 import vectors { vec2, vec3 }
 import ./curve { Sample }
 import ./rig { Camera, Pixel, PixelPair, Rig, Vector }
+import ./sea { Sea }
 import ./sightings { Sighting }
 
 pub const plain_camera = Camera {
@@ -103,3 +105,9 @@ pub const cube_law = curve.fit([
 ]) catch _ {
   panic("these fit")
 }
+
+pub const seasons = Sea {
+  monthly: [6.0, 5.0, 5.5, 6.0, 9.0, 12.0, 14.0, 15.0, 13.0, 11.0, 9.0, 7.0],
+}
+
+pub fn day(text: Str) -> Date { Date.parse(text) else panic("it's a date") }
