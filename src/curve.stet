@@ -117,7 +117,7 @@ pub fn fit(samples: [Sample]) -> Curve {
 }
 
 // Returns the mean, and each value's difference from it.
-fn centered(values: [F64]) -> (F64, List<F64>) {
+pub fn centered(values: [F64]) -> (F64, List<F64>) {
   mean = math.sum(values) / F64(values.size)
   (mean, values.map(value => value - mean))
 }
