@@ -1,10 +1,15 @@
 // Simple rigs for the tests, whose pixels are worked out without the program's own geometry.
 import time { Date }
 import vectors { vec2, vec3 }
+import ./classes { Boundaries }
 import ./curve { Sample }
+import ./estimate { Standards }
+import ./history { History }
+import ./measure { Tolerances }
 import ./rig { Camera, Pixel, PixelPair, Rig, Vector }
 import ./sea { Sea }
 import ./sightings { Sighting }
+import ./survey { Survey }
 
 pub const plain_camera = Camera {
   width: 1200,
@@ -111,3 +116,14 @@ pub const seasons = Sea {
 }
 
 pub fn day(text: Str) -> Date { Date.parse(text) else panic("it's a date") }
+
+// Each row is a recording: its date, how many fish it has, and their length. A survey needs ten.
+pub fn history_of(rows: [(Str, Size, F64)]) -> History {
+  var recordings = Map<Date, Map<Text, Survey>>()
+  for at, (date, count, length_m) in rows {
+    seen = List.filled_by(count, n => side_on(length_m, "{n}"))
+    recordings.get_or_insert(day(date), Map()).put("{at}", Survey(plain_rig, seen, Tolerances {}))
+  }
+
+  History(plain_rig, recordings, cube_law, 1000, Boundaries { kg: [] }, Standards { min_fish: 10 })
+}

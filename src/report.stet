@@ -5,6 +5,7 @@ import unicode
 import ./classes { Kilograms, SizeClass, short_text }
 import ./curve { Curve, millimeters }
 import ./estimate { Estimate, Figure, Standards, Withheld }
+import ./history { History }
 import ./measure { Rejection }
 import ./population { Margins }
 import ./survey { Fish, Survey }
@@ -60,8 +61,25 @@ pub fn curve_summary(survey: Survey, curve: Curve) -> Text {
   text + line("Weight curve", "{formula}, with {percent(curve.scatter)} scatter")
 }
 
+pub fn survey_list(history: History) -> Text {
+  used = history.used()
+  var text = ""
+  for at, one in history.surveys {
+    verdict = match one.outcome {
+      :withheld(_) => "withheld"
+      :good(found) if used.any(other => other.date == one.date) => mean_weight(found.mean)
+      :good(found) => "{mean_weight(found.mean)}, too old"
+    }
+
+    label = if at == 0 { "Surveys" } else { "" }
+    text += line(label, "{one.date}: {one.fish_count.with_commas()} fish, {verdict}")
+  }
+
+  text
+}
+
 pub fn figures(found: Estimate) -> Text {
-  var text = line("Mean weight", with_interval(found.mean, weight => weight.text()))
+  var text = line("Mean weight", mean_weight(found.mean))
     + line(
       "",
       "{found.uncorrected_mean_kg.to_fixed(3)} kg before correcting for fish that didn't fit",
@@ -74,6 +92,8 @@ pub fn figures(found: Estimate) -> Text {
 
   text + "\n" + class_table(found)
 }
+
+fn mean_weight(mean: Figure) -> Text { with_interval(mean, weight => weight.text()) }
 
 fn with_interval(figure: Figure, show: fn(Kilograms) -> Text) -> Text {
   "{show(figure.best)} kg (95% interval {show(figure.low)} to {show(figure.high)})"

@@ -1,6 +1,6 @@
 import vectors { vec3 }
 import ./curve { Sample }
-import ./fixtures { cube_law, plain_rig, sighting_of }
+import ./fixtures { cube_law, history_of, plain_rig, sighting_of }
 import ./measure { Tolerances }
 
 test "the range that's printed is the one that fish are judged by, even for half millimeters" {
@@ -40,4 +40,14 @@ test "pooled giants are named with their recordings, which settle a tie" {
   pooled = survey.pool(Map.of_pairs([("pm.csv", part), ("am.csv", part)]))
   expect giant_tracks(estimate.giants(pooled, cube_law))
     == "7 (130.0 cm) in am.csv, 7 (130.0 cm) in pm.csv"
+}
+
+test "the list of surveys marks those that a forecast leaves out" {
+  history = history_of([("2027-01-04", 10, 0.5), ("2027-05-03", 1200, 0.6), ("2027-05-10", 9, 0.7)])
+  expect survey_list(history) == """
+    Surveys        2027-01-04: 10 fish, 1.250 kg (95% interval 1.250 to 1.250), too old
+                   2027-05-03: 1,200 fish, 2.160 kg (95% interval 2.160 to 2.160)
+                   2027-05-10: 9 fish, withheld
+
+    """
 }
