@@ -60,6 +60,11 @@ pub fn divide(pen: Population, boundaries: Boundaries, stock: Stock) -> List<Siz
   classes
 }
 
+// The number of fish in each class, without the intervals.
+pub fn count_each(pen: Population, boundaries: Boundaries, stock: Stock) -> List<Int> {
+  apportion(stock, class_shares(pen, pen.curve, boundaries))
+}
+
 type WholeFish = Decimal(0)
 
 // Rounds the shares to whole fish, by the largest remainder method.

@@ -36,6 +36,7 @@ pub type Estimate {
   pub readonly margins: Margins,
   pub readonly uncorrected_mean_kg: F64,
   pub readonly is_view_too_small: Bool,
+  pub readonly pen: Population,
 }
   claim @classes.sum(class => class.count) == @stock
   claim every class in @classes { 0 <= class.fewest <= class.count <= class.most <= @stock }
@@ -123,11 +124,12 @@ pub fn Estimate.new(
     margins,
     uncorrected_mean_kg: pen.uncorrected_mean_kg(),
     is_view_too_small: pen.is_view_too_small,
+    pen,
   }
 }
 
 // `margin` applies to the logarithm, so the interval never goes below 0.
-fn Figure.around(kg: F64, margin: F64) -> Figure? {
+pub fn Figure.around(kg: F64, margin: F64) -> Figure? {
   claim if result is some(figure) { 0 <= figure.low <= figure.best <= figure.high }
 
   high = try (1000.0 * kg * margin.exp()).round().to_int(0)
@@ -136,7 +138,7 @@ fn Figure.around(kg: F64, margin: F64) -> Figure? {
   Figure { low: Kilograms.units(low), best: Kilograms.units(best), high: Kilograms.units(high) }
 }
 
-fn Figure.times(self, stock: Stock) -> Figure? {
+pub fn Figure.times(self, stock: Stock) -> Figure? {
   high = Kilograms.units(try @high.units.checked_mul(stock))
   Figure { low: @low * stock, best: @best * stock, high }
 }

@@ -44,6 +44,14 @@ pub fn Population.new(rig: Rig, fish: [Fish], curve: Curve) -> Population {
   }
 }
 
+// The same pen, with every weight multiplied.
+pub fn Population.grown_by(self, factor: F64) -> Population {
+  Population {
+    ..self,
+    curve: Curve { ..@curve, center_log_kg: @curve.center_log_kg + factor.ln() },
+  }
+}
+
 // The mean over the pen of a function of length.
 pub fn Population.average(self, of_length: fn(F64) -> F64) -> F64 {
   math.sum_of(@members, member => member.share * of_length(member.length_m))

@@ -1,0 +1,85 @@
+// Decides whether the surveys can be carried forward to a date, and forecasts the pen if so.
+import time { Date, days_between }
+import ./classes { Boundaries, Stock }
+import ./estimate { Figure }
+import ./growth { Point }
+import ./history { GoodSurvey }
+import ./population { Margins }
+import ./sea { Sea }
+
+pub type Refusal =
+  | too_few_surveys
+  | too_far_ahead(last_allowed: Date)
+  | not_rising
+  | out_of_scale  // The figures are too large to hold, or the latest mean is 0.
+
+// `counts` has the number of fish in each size class, lightest first.
+pub type Forecast {
+  pub readonly date: Date,
+  pub readonly survey_count: Size,
+  pub readonly stock: Stock,
+  pub readonly mean: Figure,
+  pub readonly biomass: Figure,
+  pub readonly boundaries: Boundaries,
+  pub readonly counts: List<Int>,
+  pub readonly margins: Margins,
+  pub readonly is_view_too_small: Bool,
+}
+  claim @counts.sum() == @stock
+  claim every count in @counts { 0 <= count }
+  claim @biomass.best.units == @mean.best.units * @stock
+  claim 0 <= @mean.low <= @mean.best <= @mean.high
+  claim 0 <= @biomass.low <= @biomass.best <= @biomass.high
+
+// `used` is oldest first. It can't hold a withheld survey, which has no Estimate.
+pub fn Forecast.new(
+  used: [GoodSurvey],
+  date: Date,
+  sea: Sea,
+  stock: Stock,
+  boundaries: Boundaries,
+) -> Forecast {
+  require every one in used { used[0].date <= one.date <= date }
+
+  claim (fails Refusal.too_few_surveys) == (used.size < 2)
+  claim if succeeds { result.date == date and result.stock == stock }
+
+  // It's refused as too far ahead just if it reaches further ahead than its surveys reach back.
+  claim if used is [oldest, .., newest] {
+    ahead = days_between(newest.date, date)
+    back = days_between(oldest.date, newest.date)
+    (if succeeds { ahead <= back }) and (fails Refusal.too_far_ahead(_)) == (ahead > back)
+  }
+
+  [first, .., latest] = used else fail Refusal.too_few_surveys
+  reach = days_between(first.date, latest.date)
+  if days_between(latest.date, date) > reach {
+    fail Refusal.too_far_ahead(latest.date.plus_days(reach) else panic("it's before `date`"))
+  }
+
+  points = used.map(one => Point {
+    degree_days: sea.degree_days(first.date, one.date),
+    mean_kg: F64(one.found.mean.best.units) / 1000.0,
+    sampling: one.found.margins.sampling,
+  })
+
+  grown = growth.project(points, sea.degree_days(first.date, date)) else fail Refusal.not_rising
+
+  // The curve and the calibration are the same in every survey, so their errors don't average away.
+  margins = Margins { ..latest.found.margins, sampling: grown.sampling }
+  mean = Figure.around(grown.mean_kg, margins.total()) else fail Refusal.out_of_scale
+  biomass = mean.times(stock) else fail Refusal.out_of_scale
+  if latest.found.mean.best == 0 { fail Refusal.out_of_scale }
+  pen = latest.found.pen.grown_by(F64(mean.best.units) / F64(latest.found.mean.best.units))
+  Forecast {
+    date,
+    survey_count: used.size,
+    stock,
+    mean,
+    biomass,
+    boundaries,
+    counts: classes.count_each(pen, boundaries, stock),
+    margins,
+    is_view_too_small: used.any(one => one.found.is_view_too_small),
+  }
+}
