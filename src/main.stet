@@ -1,19 +1,28 @@
 // The penweight command. This is the only module that reads files or prints.
 import cli
 import io
+import settings
+import sha256
 import system
+import time { Date }
 import ./classes { Boundaries, Stock }
 import ./curve
 import ./estimate { Estimate, MinFish, Standards }
+import ./forecast { Forecast }
+import ./history { History, Recordings }
+import ./listing { Listing }
 import ./measure { Degrees, Percent, Tolerances }
 import ./report
 import ./rig { Positive, Rig }
-import ./sightings
+import ./sea { Sea }
+import ./sightings { Sighting }
 import ./survey { Survey }
 
 type Command =
   | estimate(sightings: cli.File, PenOptions)  // report the mean weight, size classes and biomass
   | lengths(sightings: cli.File)               // list each fish's length, as CSV
+  // carry dated surveys forward to harvest day
+  | forecast(surveys: cli.File, PenOptions, Harvest)
 
 const usual = Tolerances {}
 const usual_standards = Standards {}
@@ -59,6 +68,13 @@ PenOptions is cli.Cli {
   max_giants as "--max-giants PERCENT"
 }
 
+data Harvest {
+  on: Date,  // the day to forecast, on which --stock is the count expected
+  sea: Sea,  // the twelve monthly temperatures in °C, January first
+}
+
+Harvest is cli.Cli { on as "--on DATE", sea as "--sea TEMPERATURES" }
+
 // Every survey and every estimate is made by the figures on the command line.
 claim before Survey.new(_, _, tolerances) {
   any cli.read<Options>(_, _, _, _, _) returned options {
@@ -71,7 +87,7 @@ claim before Survey.new(_, _, tolerances) {
 
 claim before Estimate.new(_, _, _, stock, _, standards) {
   any cli.read<Options>(_, _, _, _, _) returned options {
-    options.command is :estimate(_, pen)
+    options.command is :estimate(_, pen) | :forecast(_, pen, _)
       and stock == pen.stock
       and standards.min_fish == pen.min_fish
       and standards.max_outside_percent == pen.max_outside
@@ -81,7 +97,7 @@ claim before Estimate.new(_, _, _, stock, _, standards) {
 }
 
 // The ways that a run can fail. Each one holds the message for the user.
-type Failure = withheld(Text) | bad_input(Text) | lost_output(Text)
+type Failure = withheld(Text) | no_forecast(Text) | bad_input(Text) | lost_output(Text)
 
 fn load<T: Owned, E: Shown>(file: cli.File, parse: fn(Str) -> T fails E) -> T {
   text = io.read_text(file.path()) catch e { fail Failure.bad_input(e.unquoted()) }
@@ -94,7 +110,7 @@ fn print(text: Str) {
   }
 }
 
-fn Options.survey(self, cameras: Rig, file: cli.File) -> Survey {
+fn Options.survey(self, cameras: Rig, seen: [Sighting]) -> Survey {
   tolerances = Tolerances {
     mismatch_px: @max_mismatch,
     angle_degrees: @max_angle,
@@ -102,14 +118,26 @@ fn Options.survey(self, cameras: Rig, file: cli.File) -> Survey {
     shortfall_percent: @max_shortfall,
   }
 
-  Survey(cameras, load(file, sightings.parse), tolerances)
+  Survey(cameras, seen, tolerances)
+}
+
+fn PenOptions.standards(self) -> Standards {
+  Standards {
+    min_fish: @min_fish,
+    max_outside_percent: @max_outside,
+    max_extrapolated_percent: @max_extrapolated,
+    max_giants_percent: @max_giants,
+  }
 }
 
 fn run(options: Options) {
   cameras = load(options.rig, rig.parse)
   match options.command {
-    :estimate(file, pen) => print_estimate(cameras, options.survey(cameras, file), pen)
-    :lengths(file) => print_lengths(options.survey(cameras, file))
+    :estimate(file, pen) =>
+      print_estimate(cameras, options.survey(cameras, load(file, sightings.parse)), pen)
+    :lengths(file) => print_lengths(options.survey(cameras, load(file, sightings.parse)))
+    :forecast(file, pen, harvest) =>
+      print_forecast(cameras, options.load_recordings(cameras, file), pen, harvest)
   }
 }
 
@@ -118,13 +146,7 @@ fn print_estimate(cameras: Rig, measured: Survey, pen: PenOptions) {
   fitted = load(pen.samples, curve.parse)
   print(report.survey_summary(measured) + report.curve_summary(measured, fitted))
 
-  standards = Standards {
-    min_fish: pen.min_fish,
-    max_outside_percent: pen.max_outside,
-    max_extrapolated_percent: pen.max_extrapolated,
-    max_giants_percent: pen.max_giants,
-  }
-
+  standards = pen.standards()
   found = Estimate(cameras, measured, fitted, pen.stock, pen.classes, standards) catch reason {
     fail Failure.withheld(report.why_withheld(reason, standards))
   }
@@ -137,11 +159,77 @@ fn print_lengths(measured: Survey) {
   io.print_error(report.survey_summary(measured).trim_end())
 }
 
+// Returns the list of surveys, and the path of each entry's recording. The list is read as a
+// config, so that the limits in package.stet allow the files that it names, and no others.
+fn read_listing() -> (Listing, List<Path?>) {
+  settings.load(() => {
+    options = cli.given<Options>() catch _ { panic("main has read the same options") }
+    :forecast(file, _, _) = options.command else panic("only a forecast has a list")
+    bytes = settings.read_file(file.path())
+    listed = listing.parse(bytes.utf8() else fail io.error(file.path(), :not_utf8))
+    folder = file.setting().parent_folder().path_text()
+    paths = listed.entries.map(entry => {
+      Path.read(if entry.name.starts_with("/") { entry.name } else { "{folder}/{entry.name}" })
+    })
+
+    (listed, paths)
+  }) catch e {
+    fail Failure.bad_input(e.unquoted())
+  }
+}
+
+// Only one recording's sightings are in memory at a time.
+fn Options.load_recordings(self, cameras: Rig, file: cli.File) -> Recordings {
+  (listed, paths) = read_listing()
+  var recordings = Recordings(), names_by_digest = Map<[u8; 32], Text>()
+  for at, entry in listed.entries {
+    place = "{file.text()}: line {entry.line}"
+    path = paths[at] else fail Failure.bad_input("{place}: that isn't a file's name")
+    text = io.read_text(path) catch e { fail Failure.bad_input("{place}: {e.unquoted()}") }
+    if names_by_digest.put(sha256.sha256(text), entry.name) is some(earlier) {
+      fail Failure.bad_input(
+        "{place}: {entry.name} has the same bytes as an earlier row's {earlier}, "
+          + "so its fish would count twice"
+      )
+    }
+
+    seen = sightings.parse(text) catch e { fail Failure.bad_input("{place}: {entry.name}: {e}") }
+    recordings.get_or_insert(entry.date, Map()).put(entry.name, @survey(cameras, seen))
+  }
+
+  if listed.fault is some(fault) { fail Failure.bad_input("{file.text()}: {fault}") }
+  recordings
+}
+
+// The surveys are listed even if there's no forecast, but nothing is printed for bad input.
+fn print_forecast(cameras: Rig, recordings: Recordings, pen: PenOptions, harvest: Harvest) {
+  fitted = load(pen.samples, curve.parse)
+  if recordings.keys().max() is some(latest) and harvest.on < latest {
+    fail Failure.bad_input("--on is before the latest survey, which is on {latest}")
+  }
+
+  standards = pen.standards()
+  past = History(cameras, recordings, fitted, pen.stock, pen.classes, standards)
+  print(report.survey_list(past))
+  for one in past.surveys {
+    if one.outcome is :withheld(reason) {
+      warn("{one.date} is withheld: {report.why_withheld(reason, standards)}")
+    }
+  }
+
+  found = Forecast(past.used(), harvest.on, harvest.sea, pen.stock, pen.classes) catch refusal {
+    fail Failure.no_forecast(report.why_no_forecast(refusal))
+  }
+
+  print("\n" + report.forecast_figures(found))
+}
+
 fn main() -> u8 {
   options = cli.read<Options>("penweight") catch e { return cli.report(e) }
   run(options) catch failure {
     return match failure {
       :withheld(message) => report_error(1, "no biomass: {message}")
+      :no_forecast(message) => report_error(1, "no forecast: {message}")
       :bad_input(message) => report_error(2, message)
       :lost_output(message) => report_error(3, message)
     }
@@ -149,6 +237,8 @@ fn main() -> u8 {
 
   0
 }
+
+fn warn(message: Str) { Log.line("penweight: {system.unquoted_line(message)}") }
 
 fn report_error(exit_code: u8, message: Str) -> u8 {
   io.report(exit_code, "penweight: {system.unquoted_line(message)}")

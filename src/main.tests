@@ -435,3 +435,220 @@ test "both commands count each fish with no mid-body point in its used frames" w
     expect run_command(estimate_command).stdout.starts_with("{summary}Hand-weighed")
   })
 }
+
+fn recording(lengths_mm: [Int]) -> Text {
+  rows = List.filled_by(lengths_mm.size, at => roomy_row("f{at + 1}", F64(lengths_mm[at])))
+  "{roomy_header}\n{rows.join("\n")}\n"
+}
+
+const january = recording([
+  682, 602, 626, 662, 614, 648, 656, 620, 604, 656, 684, 628, 638, 708, 630, 632, 734, 596, 678,
+  580, 630, 702,
+])
+
+const february = recording([
+  726, 730, 682, 654, 642, 682, 644, 630, 686, 684, 700, 648, 680, 678, 628, 698, 692, 764, 688,
+  674, 724, 686, 712, 668,
+])
+
+const steady = "--sea 10,10,10,10,10,10,10,10,10,10,10,10"
+const seasonal = "--sea 6,5,5.5,6,9,12,14,15,13,11,9,7"
+const pen_options = "--rig rig --samples weighed --stock 1000 --min-fish 20 --classes 3,4,5"
+
+// `rows` is the list of surveys, with spaces between its rows.
+fn with_surveys(rows: Str, scene: fn()) {
+  with_tool(() => {
+    write_file("rig", roomy_rig)
+    write_file(
+      "weighed",
+      "length_cm,weight_kg\n54,1.95\n60,2.6\n66,3.6\n72,4.45\n78,5.85\n84,7.1\n",
+    )
+    write_file("surveys", "date,sightings\n{rows.replace(" ", "\n")}\n")
+    write_file("jan", january)
+    write_file("feb", february)
+    write_file("short", recording([700, 660, 694, 754]))
+    scene()
+  })
+}
+
+fn forecast_on(date: Str, options: Str = steady) -> CommandResult {
+  run_command("forecast surveys --on {date} {pen_options} {options}")
+}
+
+const two_surveys = """
+  Surveys        2027-01-04: 22 fish, 3.341 kg (95% interval 3.065 to 3.641)
+                 2027-02-01: 24 fish, 3.926 kg (95% interval 3.675 to 4.194)
+
+  """
+
+const too_few_fish = "is withheld: fewer than 20 fish were measured (--min-fish)"
+
+test "forecast prints the whole report" with scenarios {
+  expected = """
+    Surveys        2027-01-04: 22 fish, 3.341 kg (95% interval 3.065 to 3.641)
+                   2027-02-01: 24 fish, 3.926 kg (95% interval 3.675 to 4.194)
+
+    Forecast       2027-03-01, from 2 surveys
+    Mean weight    4.576 kg (95% interval 3.975 to 5.267)
+    Biomass        4,576 kg (95% interval 3,975 to 5,267)
+    Uncertainty    sampling 13.9%, curve 2.4%, calibration not included
+
+    Size class     Share   Fish
+    under 3 kg      0.0%      0
+    3 to 4 kg      22.4%    224
+    4 to 5 kg      56.1%    561
+    5 kg and over  21.5%    215
+    Stock                 1,000
+
+    """
+  with_surveys("2027-01-04,jan 2027-02-01,feb", () => {
+    expect forecast_on("2027-03-01") == CommandResult { stdout: expected }
+  })
+}
+
+test "recordings are found beside their list, and pooled by date" with scenarios {
+  expected = """
+    Surveys        2027-12-20: 21 fish, 3.402 kg (95% interval 3.117 to 3.713)
+                   2028-01-17: 22 fish, 3.823 kg (95% interval 3.555 to 4.111)
+                   2028-02-21: 23 fish, 4.138 kg (95% interval 3.846 to 4.453)
+
+    Forecast       2028-04-10, from 3 surveys
+    Mean weight    4.763 kg (95% interval 4.221 to 5.375)
+    Biomass        7,149 kg (95% interval 6,336 to 8,068)
+    Uncertainty    sampling 11.5%, curve 2.4%, calibration 2.9%
+
+    Size class     Share   Fish
+    under 4 kg     11.7%    176
+    4 to 4.5 kg    23.4%    351
+    4.5 to 5 kg    26.0%    390
+    5 to 6 kg      36.3%    545
+    6 kg and over   2.6%     39
+    Stock                 1,501
+
+    """
+  with_surveys("", () => {
+    write_file("rig", roomy_rig.replace(`"near_m"`, `"scale_error_percent": 1, "near_m"`))
+    write_file(
+      "pen7/surveys",
+      "date,sightings\n2028-02-21,am\n2027-12-20,dec\n2028-01-17,jan\n2028-02-21,pm\n",
+    )
+    write_file("pen7/dec", recording([
+      742, 636, 674, 666, 690, 610, 646, 634, 622, 630, 642, 650, 628, 674, 640, 550, 702, 646, 634,
+      670, 668,
+    ]))
+    write_file("pen7/jan", recording([
+      684, 724, 648, 714, 670, 670, 746, 686, 678, 706, 720, 678, 700, 646, 668, 664, 634, 628, 624,
+      672, 674, 668,
+    ]))
+    write_file("pen7/am", recording([702, 716, 684, 712, 732, 714, 754, 670, 702, 676, 672, 694]))
+    write_file("pen7/pm", recording([658, 660, 724, 620, 694, 622, 738, 708, 748, 682, 714]))
+    options = "{seasonal} {pen_options} --stock 1501 --classes 4,4.5,5,6"
+    expect run_command("forecast pen7/surveys --on 2028-04-10 {options}")
+      == CommandResult { stdout: expected }
+  })
+}
+
+test "old and withheld surveys are listed, and left out of the forecast" with scenarios {
+  expected = """
+    Surveys        2027-03-02: 20 fish, 3.103 kg (95% interval 2.857 to 3.372), too old
+                   2027-03-03: 21 fish, 3.043 kg (95% interval 2.839 to 3.262)
+                   2027-04-20: 5 fish, withheld
+                   2027-06-01: 22 fish, 4.038 kg (95% interval 3.734 to 4.367)
+                   2027-06-08: 30 fish, withheld
+
+    Forecast       2027-07-01, from 2 surveys
+    Mean weight    4.706 kg (95% interval 4.178 to 5.302)
+    Biomass        4,701 kg (95% interval 4,174 to 5,297)
+    Uncertainty    sampling 11.7%, curve 2.4%, calibration not included
+
+    Size class     Share  Fish
+    under 4 kg     11.6%   116
+    4 to 5 kg      60.2%   601
+    5 kg and over  28.2%   282
+    Stock                  999
+
+    """
+  with_surveys("2027-03-02,a 2027-03-03,b 2027-04-20,c 2027-06-01,d 2027-06-08,e", () => {
+    write_file("a", recording([
+      570, 628, 610, 604, 654, 622, 610, 684, 602, 576, 572, 602, 644, 650, 660, 684, 680, 644, 668,
+      644,
+    ]))
+    write_file("b", recording([
+      616, 674, 592, 558, 630, 644, 636, 640, 618, 602, 596, 616, 610, 656, 646, 580, 648, 622, 662,
+      676, 644,
+    ]))
+    write_file("c", recording([692, 684, 602, 582, 646]))
+    write_file("d", recording([
+      696, 688, 688, 670, 696, 690, 728, 654, 780, 576, 692, 722, 682, 662, 688, 716, 734, 634, 698,
+      666, 728, 670,
+    ]))
+    write_file(
+      "e",
+      recording([
+        674, 730, 666, 718, 656, 728, 698, 750, 730, 702, 690, 716, 698, 670, 722, 616, 698, 774,
+        718, 652, 738, 706, 680, 680, 704, 730, 696, 762, 678,
+      ]) + roomy_row("shadow", 1100.0),
+    )
+    expect forecast_on("2027-07-01", "{seasonal} --stock 999 --classes 4,5") == CommandResult {
+      stdout: expected,
+      stderr: "penweight: 2027-04-20 {too_few_fish}\n"
+        + "penweight: 2027-06-08 is withheld: 13.9% of it would come from giants, "
+        + "which is over 2% (--max-giants), so check the footage of: shadow (110.0 cm) in e\n",
+    }
+  })
+}
+
+test "a date that's too far ahead is refused, with the last one allowed" with scenarios {
+  with_surveys("2027-01-04,jan 2027-02-01,feb 2027-02-08,short", () => {
+    expect forecast_on("2027-03-02") == CommandResult {
+      exit_code: 1,
+      stdout: "{two_surveys}               2027-02-08: 4 fish, withheld\n",
+      stderr: "penweight: 2027-02-08 {too_few_fish}\n"
+        + "penweight: no forecast: it would reach further ahead than the surveys reach back, "
+        + "so the last date allowed is 2027-03-01\n",
+    }
+  })
+}
+
+test "one good survey gives no forecast" with scenarios {
+  with_surveys("2027-01-04,jan 2027-02-01,short", () => {
+    expect forecast_on("2027-02-01") == CommandResult {
+      exit_code: 1,
+      stdout: "{two_surveys.lines()[0]}\n               2027-02-01: 4 fish, withheld\n",
+      stderr: "penweight: 2027-02-01 {too_few_fish}\n"
+        + "penweight: no forecast: fewer than two surveys can be used\n",
+    }
+  })
+}
+
+test "equal means give no forecast" with scenarios {
+  expected = """
+    Surveys        2027-01-04: 22 fish, 3.341 kg (95% interval 3.065 to 3.641)
+                   2027-02-01: 22 fish, 3.341 kg (95% interval 3.065 to 3.641)
+
+    """
+  with_surveys("2027-01-04,jan 2027-02-01,feb", () => {
+    write_file("feb", "{roomy_header}\n{january.lines()[1..].reversed().join("\n")}\n")
+    expect forecast_on("2027-02-15", seasonal) == CommandResult {
+      exit_code: 1,
+      stdout: expected,
+      stderr: "penweight: no forecast: the line through the surveys' mean weights doesn't rise\n",
+    }
+  })
+}
+
+test "a copied recording is refused, whatever its name and date" with scenarios {
+  (date, name) = (each("2027-02-01", "2026-01-01"), each("copy", "feb", "./feb"))
+  why = "{name} has the same bytes as an earlier row's feb, so its fish would count twice"
+  with_surveys("2027-01-04,jan 2027-02-01,feb {date},{name}", () => {
+    write_file("copy", february)
+    expect forecast_on("2027-02-15") == refusal("surveys: line 4: {why}")
+  })
+}
+
+test "an impossible date is refused, with its line" with scenarios {
+  with_surveys("2027-01-04,jan 2027-02-29,feb", () => {
+    expect forecast_on("2027-03-15")
+      == refusal("surveys: date: must be a date, such as 2026-01-02, on line 3")
+  })
+}

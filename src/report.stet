@@ -2,9 +2,10 @@
 import csv
 import printf
 import unicode
-import ./classes { Kilograms, SizeClass, short_text }
+import ./classes { Kilograms, Stock, short_text }
 import ./curve { Curve, millimeters }
 import ./estimate { Estimate, Figure, Standards, Withheld }
+import ./forecast { Forecast, Refusal }
 import ./history { History }
 import ./measure { Rejection }
 import ./population { Margins }
@@ -79,18 +80,34 @@ pub fn survey_list(history: History) -> Text {
 }
 
 pub fn figures(found: Estimate) -> Text {
-  var text = line("Mean weight", mean_weight(found.mean))
+  line("Mean weight", mean_weight(found.mean))
     + line(
       "",
       "{found.uncorrected_mean_kg.to_fixed(3)} kg before correcting for fish that didn't fit",
     )
-    + line("Biomass", with_interval(found.biomass, weight => weight.to_int(:half_up).with_commas()))
-    + line("Uncertainty", sources(found.margins))
-  if found.is_view_too_small {
+    + biomass_lines(found.biomass, found.margins, found.is_view_too_small)
+    + "\n"
+    + class_table(found)
+}
+
+pub fn forecast_figures(found: Forecast) -> Text {
+  line("Forecast", "{found.date}, from {found.survey_count} surveys")
+    + line("Mean weight", mean_weight(found.mean))
+    + biomass_lines(found.biomass, found.margins, found.is_view_too_small)
+    + "\n"
+    + forecast_class_table(found)
+}
+
+fn biomass_lines(biomass: Figure, margins: Margins, is_view_too_small: Bool) -> Text {
+  var text = line(
+    "Biomass",
+    with_interval(biomass, weight => weight.to_int(:half_up).with_commas()),
+  ) + line("Uncertainty", sources(margins))
+  if is_view_too_small {
     text += line("Warning", "the longest fish hardly ever fit in view, so these figures may be low")
   }
 
-  text + "\n" + class_table(found)
+  text
 }
 
 fn mean_weight(mean: Figure) -> Text { with_interval(mean, weight => weight.text()) }
@@ -112,17 +129,32 @@ fn sources(margins: Margins) -> Text {
 fn class_table(found: Estimate) -> Text {
   var rows: List<List<Text>> = [["Size class", "Share", "Fish", "95% interval"]]
   for class in found.classes {
-    share = percent(F64(class.count) / F64(found.stock))
     interval = "{class.fewest.with_commas()} to {class.most.with_commas()}"
-    rows.push([class_name(class), share, class.count.with_commas(), interval])
+    rows.push(class_row(class.from, class.below, class.count, found.stock) + [interval])
   }
 
   rows.push(["Stock", "", found.stock.with_commas()])
   unicode.format_table(rows, [:left, :right, :right, :right])
 }
 
-fn class_name(class: SizeClass) -> Text {
-  match (class.from, class.below) {
+fn forecast_class_table(found: Forecast) -> Text {
+  var rows: List<List<Text>> = [["Size class", "Share", "Fish"]]
+  for at, count in found.counts {
+    rows.push(
+      class_row(found.boundaries.kg.get(at - 1), found.boundaries.kg.get(at), count, found.stock)
+    )
+  }
+
+  rows.push(["Stock", "", found.stock.with_commas()])
+  unicode.format_table(rows, [:left, :right, :right])
+}
+
+fn class_row(from: Kilograms?, below: Kilograms?, count: Int, stock: Stock) -> List<Text> {
+  [class_name(from, below), percent(F64(count) / F64(stock)), count.with_commas()]
+}
+
+fn class_name(lower: Kilograms?, upper: Kilograms?) -> Text {
+  match (lower, upper) {
     (some(from), some(below)) => "{short_text(from)} to {short_text(below)} kg"
     (none, some(below)) => "under {short_text(below)} kg"
     (some(from), none) => "{short_text(from)} kg and over"
@@ -142,6 +174,16 @@ pub fn why_withheld(reason: Withheld, standards: Standards) -> Text {
       + "so check the footage of: {giant_tracks(giants)}"
     :out_of_scale =>
       "the figures are too large to be real, so check the samples and the stock count"
+  }
+}
+
+pub fn why_no_forecast(refusal: Refusal) -> Text {
+  match refusal {
+    :too_few_surveys => "fewer than two surveys can be used"
+    :too_far_ahead(last_allowed) => "it would reach further ahead than the surveys reach back, so the last date allowed is {last_allowed}"
+    :not_rising => "the line through the surveys' mean weights doesn't rise"
+    :out_of_scale =>
+      "the figures can't be real, so check the samples, the temperatures and the stock count"
   }
 }
 
