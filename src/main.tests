@@ -652,3 +652,84 @@ test "an impossible date is refused, with its line" with scenarios {
       == refusal("surveys: date: must be a date, such as 2026-01-02, on line 3")
   })
 }
+
+test "the first bad row is the one that's named, whatever is wrong with each" with scenarios {
+  faults = [
+    "2027-02-30,feb", "2027-02-01,nope", "2027-02-01,weighed", "2027-02-01,jan", "2027-02-01",
+  ]
+  (first, second) = (each(faults), each(faults))
+  with_surveys("2027-01-04,jan {first} 2027-01-11,short {second}", () => {
+    outcome = forecast_on("2027-01-01")
+    expect (outcome.exit_code, outcome.stdout) == (2, "")
+    expect outcome.stderr.lines() is [only]
+      and only.contains("line 3")
+      and not only.contains("line 5")
+  })
+}
+
+test "a bad recording's fault follows the line that lists it" with scenarios {
+  with_surveys("2027-01-04,jan 2027-02-01,feb", () => {
+    write_file("feb", february.replace("f3,", "f1,"))
+    expect forecast_on("2027-03-01")
+      == refusal("surveys: line 3: feb: line 4 has the same track and frame as line 2")
+  })
+}
+
+test "a bad sea, date or samples file is refused before any survey is listed" with scenarios {
+  with_surveys("2027-02-08,short 2027-01-04,jan 2027-02-01,feb", () => {
+    for option in [
+      "--sea 10",
+      "{steady},10",
+      steady.replace(" 10", " 0"),
+      steady.replace(" 10", " 25.1"),
+      "--on 2027-02-29",
+      "--on 2027-3-1",
+      "--samples jan",
+    ] {
+      outcome = forecast_on("2027-03-01", "{steady} {option}")
+      expect (outcome.exit_code, outcome.stdout) == (2, "")
+    }
+
+    expect forecast_on("2027-02-07")
+      == refusal("--on is before the latest survey, which is on 2027-02-08")
+    expect forecast_on("2027-02-08").exit_code == 0
+  })
+}
+
+test "a list with no rows gives no forecast" with scenarios {
+  with_surveys("", () => {
+    expect forecast_on("2027-03-01") == CommandResult {
+      exit_code: 1,
+      stderr: "penweight: no forecast: fewer than two surveys can be used\n",
+    }
+  })
+}
+
+test "each survey is measured and judged by estimate's options" with scenarios {
+  (option, listed) = each(
+    ("", "27 fish, withheld"),
+    ("--max-giants 100", "27 fish, 4."),
+    ("--max-giants 100 --max-extrapolated 5", "27 fish, withheld"),
+    ("--max-giants 100 --max-outside 3", "27 fish, withheld"),
+    ("--max-giants 100 --min-fish 28", "27 fish, withheld"),
+    ("--max-bend 4", "26 fish, withheld"),
+  )
+  rows = [
+    roomy_row("a", 1100.0),
+    roomy_row("b", 700.0),
+    roomy_row("c", 700.0, 1, "1100,635,900,635"),
+  ]
+  with_surveys("2027-02-01,feb", () => {
+    write_file("feb", february + rows.join("\n"))
+    expect forecast_on("2027-02-01", "{steady} {option}").stdout.contains("2027-02-01: {listed}")
+  })
+}
+
+test "a forecast's warning follows its uncertainty" with scenarios {
+  with_surveys("2027-01-04,jan 2027-02-01,feb", () => {
+    write_file("weighed", "length_cm,weight_kg\n50,1.25\n60,2.16\n400,640\n")
+    expect forecast_on("2027-03-01").stdout.contains(
+      "not included\nWarning        the longest fish hardly ever fit in view, so these figures may be low\n\n"
+    )
+  })
+}
