@@ -72,7 +72,11 @@ pub fn History.used(self) -> List<GoodSurvey> {
 
   latest = @surveys.last_where(one => one.outcome is :good(_)) else return []
   var used = List<GoodSurvey>()
-  for one in @surveys {
+  for at, one in @surveys {
+    invariant every earlier in used {
+      every k in at..@surveys.size { earlier.date < @surveys[k].date }
+    }
+
     if one.outcome is :good(found) and days_between(one.date, latest.date) <= most_days_back {
       used.push(GoodSurvey { date: one.date, found })
     }

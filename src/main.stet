@@ -96,6 +96,14 @@ claim before Estimate.new(_, _, _, stock, _, standards) {
   }
 }
 
+// A forecast is made from the surveys that may be used, for the date and the stock in the options.
+claim before Forecast.new(used, date, _, stock, _) {
+  (any History.used(_) returned chosen { identical(used, chosen) })
+    and any cli.read<Options>(_, _, _, _, _) returned options {
+      options.command is :forecast(_, pen, harvest) and date == harvest.on and stock == pen.stock
+    }
+}
+
 // The ways that a run can fail. Each one holds the message for the user.
 type Failure = withheld(Text) | no_forecast(Text) | bad_input(Text) | lost_output(Text)
 
