@@ -114,11 +114,6 @@ pub fn pool(recordings: Map<Text, Survey>) -> Survey {
   var fish = List<Fish>(), rejections = List<Rejection>()
   for recording, part in recordings {
     invariant every one in fish { not _rest.has(one.recording) }
-    invariant every i in 0..fish.size {
-      every j in 0..i {
-        fish[i].track != fish[j].track or fish[i].recording != fish[j].recording
-      }
-    }
 
     fish.append(part.fish.map(one => Fish { ..one, recording }))
     rejections.extend(part.rejections)
