@@ -57,9 +57,9 @@ def marks(rng, rig, points):
     return [value + rng.gauss(0, 0.7) for value in seen]
 
 
-def film_one_fish(rng, rig, is_video):
+def film_one_fish(rng, rig, is_video, size):
     """Yields the marks in each frame that the fish is in. In video, it swims right past."""
-    length = draw_length(rng)
+    length = size * draw_length(rng)
     yaw, pitch = radians(rng.gauss(0, 20)), radians(rng.gauss(0, 8))
     ahead = (cos(yaw) * cos(pitch), sin(pitch), sin(yaw) * cos(pitch))
     aside = (-sin(yaw), 0, cos(yaw))
@@ -78,11 +78,14 @@ def film_one_fish(rng, rig, is_video):
         along += step
 
 
-def film(rng, rig, count, is_video):
-    """Returns the tracks of `count` fish that were seen, with a line of pixels for each frame."""
+def film(rng, rig, count, is_video, size=1):
+    """Returns the tracks of `count` fish that were seen, with a line of pixels for each frame.
+
+    `size` multiplies every length, for the same pen at an earlier or a later date.
+    """
     tracks = []
     while len(tracks) < count:
-        if frames := list(film_one_fish(rng, rig, is_video)):
+        if frames := list(film_one_fish(rng, rig, is_video, size)):
             tracks.append([",".join(f"{value:.1f}" for value in seen) for seen in frames])
     return tracks
 
@@ -105,7 +108,11 @@ def write_survey(rig, samples, tracks):
     with open("samples.csv", "w") as out:
         print("length_cm,weight_kg", *samples, sep="\n", file=out)
 
-    with open("sightings.csv", "w") as out:
+    write_sightings("sightings.csv", tracks)
+
+
+def write_sightings(name, tracks):
+    with open(name, "w") as out:
         print("track", "frame", *COLUMNS, sep=",", file=out)
         for track, frames in enumerate(tracks, start=1):
             for frame, pixels in enumerate(frames, start=10 * track):

@@ -1,0 +1,137 @@
+#!/usr/bin/env python3
+"""Checks the built program's forecasts, $PROGRAM, against a plain model of the method.
+
+The model only uses `estimate`, on recordings that it joins itself, and so shares none of the
+forecast's code. Give another seed as an argument for other pens.
+"""
+import os
+import random
+import re
+import subprocess
+import sys
+from collections import Counter, namedtuple
+from datetime import date, timedelta
+from math import exp, hypot
+from statistics import linear_regression
+
+from simulated_pen import RIG, film, weigh, write_sightings, write_survey
+
+PROGRAM = os.path.abspath(os.environ["PROGRAM"])
+STOCK = 100_000
+
+Report = namedtuple("Report", "mean low high sampling curve counts")
+Survey = namedtuple("Survey", "day report file")
+
+
+def run(*arguments):
+    options = f"--rig rig.json --samples samples.csv --stock {STOCK} --min-fish 30".split()
+    command = [PROGRAM, *arguments[:2], *options, *map(str, arguments[2:])]
+    return subprocess.run(command, capture_output=True, text=True)
+
+
+def parse(text):
+    mean = re.search(r"Mean weight +(\S+) kg \(95% interval (\S+) to (\S+)\)", text).groups()
+    margins = re.search(r"sampling (\S+)%, curve (\S+)%", text).groups()
+    counts = re.findall(r"\d% +(\d+)", text.replace(",", ""))
+    return Report(*map(float, mean), *(float(m) / 100 for m in margins), list(map(int, counts)))
+
+
+def record(rng, days):
+    """Writes a shuffled list of recordings. Returns each date's as one file, with no name twice."""
+    rows, joined = [], {}
+    growth = rng.uniform(-0.0002, 0.001)
+    for day in days:
+        tracks = []
+        for part in range(rng.randint(1, 3)):
+            size = 1 + growth * (day - days[-1]).days / 2
+            filmed = film(rng, RIG, rng.randint(25, 60), is_video=False, size=size)
+            write_sightings(f"{day}-{part}.csv", filmed)
+            rows.append(f"{day},{day}-{part}.csv")
+            tracks += filmed
+        joined[day] = f"{day}.csv"
+        write_sightings(joined[day], tracks)
+    rng.shuffle(rows)
+    with open("surveys.csv", "w") as out:
+        print("date,sightings", *rows, sep="\n", file=out)
+    return joined
+
+
+def check_the_figures(found, used, root_at, samples):
+    roots = [one.report.mean ** (1 / 3) for one in used]
+    root = root_at(roots)
+    assert found.mean == round(root**3, 3)
+
+    # The line is linear in the roots, so a root's coefficient is the line through it alone.
+    # `estimate` prints its margins to 0.1%, which is how closely they can be checked.
+    coefficients = [root_at([float(one is other) for other in used]) for one in used]
+    terms = [c * y / root for c, y in zip(coefficients, roots)]
+    sampling = hypot(*(term * one.report.sampling for term, one in zip(terms, used)))
+    assert abs(found.sampling - sampling) <= 0.0005 * (1 + hypot(*terms))
+    latest = used[-1]
+    assert found.curve == latest.report.curve
+    factor = exp(hypot(found.sampling, found.curve))
+    assert abs(found.high / found.mean / factor - 1) < 0.001
+    assert abs(found.mean / found.low / factor - 1) < 0.001
+
+    # Making every hand-weighed fish heavier makes every measured one heavier in proportion.
+    with open("grown.csv", "w") as out:
+        print("length_cm,weight_kg", file=out)
+        for length, weight in (sample.split(",") for sample in samples):
+            print(length, float(weight) * found.mean / latest.report.mean, sep=",", file=out)
+    assert found.counts == parse(run("estimate", latest.file, "--samples", "grown.csv").stdout).counts
+    assert sum(found.counts) == STOCK
+
+
+def check_a_pen(rng):
+    """Returns how the forecast ended."""
+    samples = weigh(rng, 200)
+    write_survey(RIG, samples, [])
+    start = date(2027, 1, 1) + timedelta(rng.randrange(730))
+    days = [start + timedelta(n) for n in sorted(rng.sample(range(0, 130, 5), rng.randint(2, 6)))]
+    on = days[-1] + timedelta(rng.randrange(50))
+    sea = [rng.randint(30, 180) / 10 for _ in range(12)]
+    estimates = {day: (run("estimate", file), file) for day, file in record(rng, days).items()}
+    outcome = run("forecast", "surveys.csv", "--on", on, "--sea", ",".join(map(str, sea)))
+
+    good = [Survey(day, parse(ran.stdout), file)
+            for day, (ran, file) in estimates.items() if ran.returncode == 0]
+    used = [one for one in good if (good[-1].day - one.day).days <= 90]
+    expected = []
+    for day, (ran, _) in estimates.items():
+        verdict = "withheld" if ran.returncode else re.search(r"Mean weight +(.*)", ran.stdout)[1]
+        if not ran.returncode and day < used[0].day:
+            verdict += ", too old"
+        expected.append(f"{day}: {re.search(r'Fish measured +(.*)', ran.stdout)[1]} fish, {verdict}")
+    listed, _, figures = outcome.stdout.partition("\n\n")
+    assert [line[15:] for line in listed.splitlines()] == expected
+
+    def degree_days(day):
+        return sum(sea[(start + timedelta(n)).month - 1] for n in range((day - start).days))
+
+    def root_at(roots, day=on):
+        slope, intercept = linear_regression([degree_days(one.day) for one in used], roots)
+        return intercept + slope * degree_days(day)
+
+    def refused(reason, detail=""):
+        assert outcome.returncode == 1 and not figures
+        assert re.search(f"no forecast: .*{reason}.*{detail}\n", outcome.stderr)
+        return reason
+
+    if len(used) < 2:
+        return refused("fewer than two")
+    last_allowed = used[-1].day + (used[-1].day - used[0].day)
+    if on > last_allowed:
+        return refused("further ahead", last_allowed)
+    roots = [one.report.mean ** (1 / 3) for one in used]
+    if root_at(roots) <= root_at(roots, used[0].day):
+        return refused("doesn't rise")
+    assert outcome.returncode == 0 and f"{on}, from {len(used)} surveys" in figures
+    check_the_figures(parse(figures), used, root_at, samples)
+    return "forecast"
+
+
+if __name__ == "__main__":
+    rng = random.Random(int(sys.argv[1]) if sys.argv[1:] else 1)
+    endings = Counter(check_a_pen(rng) for _ in range(60))
+    print(endings)
+    assert len(endings) == 4
