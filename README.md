@@ -1,6 +1,6 @@
 # penweight
 
-Estimates a salmon pen's mean weight, size classes and biomass from stereo camera sightings, without netting the fish. It triangulates each length, rejects bent and badly angled fish, and counts each tracked fish once. Weights come from a power curve fitted to hand-weighed fish, and sizes that are less likely to fit in view count for more.
+Estimates a salmon pen's mean weight, size classes and biomass from stereo camera sightings, without netting the fish. It triangulates each length, rejects bent and badly angled fish, and counts each tracked fish once. Weights come from a power curve fitted to hand-weighed fish, and sizes that are less likely to fit in view count for more. From several dated surveys, it forecasts the pen for harvest day.
 
 ## Running it
 
@@ -39,7 +39,43 @@ For that simulated survey, it prints:
 - **No biomass is given** if under 100 fish were measured, if over 10% of them are outside the hand-weighed lengths, or if those would make up over 25% of the biomass. After those three, it's also withheld if giants would make up over 2% of it, once corrected. Only `--max-giants PERCENT` changes that limit.
 - **The mean and the size classes** are withheld with the biomass, since either would give it away.
 - **A giant** is a measured fish that's over a quarter longer than the longest hand-weighed one, both to the nearest millimeter. The summary counts any giants. If they withhold the biomass, the reason names the tracks of the ten longest, so that the crew can look at the footage. A giant is still measured and listed, and within the limit it counts like any other fish. A false fish that's too short to be a giant gets through.
-- **It exits** with 0 on success, 1 if the biomass is withheld, 2 for bad input and 3 if output was lost.
+- **It exits** with 0 on success, 1 if the biomass is withheld or there's no forecast, 2 for bad input and 3 if output was lost.
+
+## Forecasting
+
+    ../tmp/main forecast surveys.csv --on 2027-02-22 --sea 6,5,5.5,6,9,12,14,15,13,11,9,7 \
+        --rig rig.json --samples samples.csv --stock 118000 --classes 3,4,5,6
+
+It takes every option of `estimate`, and `--stock` is the count expected on that date. `--sea` gives twelve monthly temperatures in °C, January first, each above 0 and at most 25. In example/, it prints:
+
+    Surveys        2027-01-04: 125 fish, 3.397 kg (95% interval 3.220 to 3.584)
+                   2027-01-18: 16 fish, withheld
+                   2027-02-01: 124 fish, 4.240 kg (95% interval 3.997 to 4.497)
+
+    Forecast       2027-02-22, from 2 surveys
+    Mean weight    4.832 kg (95% interval 4.404 to 5.301)
+    Biomass        570,176 kg (95% interval 519,672 to 625,518)
+    Uncertainty    sampling 9.0%, curve 2.1%, calibration not included
+
+    Size class     Share     Fish
+    under 3 kg      5.3%    6,313
+    3 to 4 kg      21.2%   25,051
+    4 to 5 kg      32.8%   38,707
+    5 to 6 kg      25.9%   30,566
+    6 kg and over  14.7%   17,363
+    Stock                 118,000
+
+- **Recordings with one date are pooled** into one survey, before any limit is applied. A track name means one fish only within its own recording. Each survey is then estimated as `estimate` would.
+- **A withheld survey** shows only its count of fish, and isn't used. Its date and reason go to standard error, with the recording of each giant that's named. That alone doesn't fail the run.
+- **The forecast uses** the latest good survey, and good ones at most 90 days before it. Earlier ones are marked `too old`.
+- **The mean** comes from a straight line, fitted by least squares to the cube roots of the printed means against degree-days. Each day adds its month's temperature, counting the first date and not the last. The surveys' sampling margins are carried through that line. The curve and calibration margins are the latest good survey's, since they don't average away.
+- **The size classes** are the latest good survey's, with every weight scaled up or down to the forecast mean. They have no intervals. The warning about the longest fish appears if any used survey has it.
+- **There's no forecast,** and only the surveys are listed, if fewer than two are used, if the date is further after the latest good one than that is after the first used one, or if the line doesn't rise. For a date that's too far ahead, the message gives the last one allowed.
+
+A forecast has limits that its interval doesn't cover:
+- **The temperatures are trusted,** for the days gone by as well as those to come.
+- **One curve serves all dates,** as does one rig, so fish that get fatter or leaner for their length aren't noticed.
+- **Disease, starving or grading isn't foreseen.** The fish are taken to go on growing as they have.
 
 ## The input
 
@@ -48,6 +84,8 @@ example/ has one of each file.
 **Sightings** is a CSV file with a row for each fish in each frame, in any order. `track` names the fish, and `frame` is a whole number. The other columns are pixels from the top left corner: `left_nose_x`, `left_nose_y`, `right_nose_x` and `right_nose_y`, and the same four for `tail`. Four more for `mid`, a point halfway along the spine, are optional, but without them a bend can't be seen in a single frame, or in a fish that's bent in most of its frames. A fish with no mid-body point in any of its used sightings is kept, and both commands count it as "not checked for a bend". Leave a cell empty for a point that wasn't seen.
 
 **Samples** is a CSV file of hand-weighed fish, with `length_cm` and `weight_kg`. Measure them between the same points that the cameras mark, and include the pen's smallest and largest. Each one's condition factor, 100,000 × kg / cm³, has to be from 0.5 to 2.5, both included. Otherwise the file is bad input, and the message gives the first such line. No row is dropped, and no option lifts this limit. A slip that leaves a plausible fish, such as 6.32 for 3.62 kg, still gets through.
+
+**Surveys** is a CSV file with a row for each recording, in any order. `date` is YYYY-MM-DD, and `sightings` names a sightings file, relative to this file's folder. It's bad input if a row has an impossible date, a missing or bad recording, or a recording with the same bytes as an earlier row's, and the message gives the first such line. Footage that's in two recordings which differ in any byte still counts twice. `--on` can't be before the latest date listed.
 
 **The rig** is a JSON file with a calibration made under water, in OpenCV's conventions.
 
@@ -69,7 +107,7 @@ Proved, for the figures that the report is printed from, in any run that finishe
 
 | Proved | Where the proof stops, and tests take over |
 |-|-|
-| No track gives more than one fish, and the used and the rejected sightings add up to all that were read. | Reading the file, and handing on all of its rows. |
+| No track of a recording gives more than one fish, and the used and the rejected sightings add up to all that were read. | Reading the file, and handing on all of its rows. |
 | A sighting is only used if it's in both frames, the cameras agree on it, and it's within the rig's distances and the limit on angle. If both cameras saw its middle, it's within the limit on bulge too. Every such sighting is used, unless it's too much shorter than a yardstick frame of its track. | Triangulation, which includes undoing the lenses' distortion. That the yardstick is the median, that the formulas for length, angle and bulge are the right ones, and the reason that's given for a rejection. |
 | A track gives a fish exactly when it has such a sighting. Its length is the median of those that were used, and of no others. It's marked as checked for a bend exactly when one of those has a mid-body point. | Taking a median, and counting the fish that weren't checked. |
 | No curve is fitted to a fish whose condition factor is outside 0.5 to 2.5, give or take 1e-14 for rounding. | That every plausible fish is accepted and used, and the line that a refusal names. |
@@ -79,6 +117,10 @@ Proved, for the figures that the report is printed from, in any run that finishe
 | The limits and the stock count that those rules use are the ones in the options. | Reading the command line, the defaults, and the class boundaries. |
 | The numbers in the size classes add up exactly to the stock count, and none is negative. | How the fish are shared among the classes. |
 | The biomass is exactly the mean weight times the stock count. The mean, the biomass and each class's number lie inside their own intervals. | The mean itself, and the widths of the intervals. |
+| Pooling keeps as many fish as the recordings have, and none of them twice. Each dated survey is held to the limits above. | Reading the list, grouping it by date, and refusing a copied recording. |
+| A forecast is handed every good survey within 90 days of the latest good one, and no old or withheld one. | That it fits its line to them all, and that a withheld survey's line shows no weight, though no weight is kept for it. |
+| There's no forecast from fewer than two surveys, or one that reaches further ahead than they reach back. Neither reason is given falsely. | The last date allowed, whether the line rises, and that surveys which pass get a forecast. |
+| A forecast is for the date and the stock in the options. Its classes add up exactly to that stock, and none is negative. Its biomass is exactly its mean times the stock, and both lie inside their intervals. | Degree-days, the line, the mean, the margins, the warning, and how the fish are shared among the classes. |
 
 Also only tested: the correction, that it never favors a shorter fish, that the order of the rows doesn't matter, and printing. The ranges of the options and of the numbers in the files are checked at run time, as they're read.
 
@@ -86,5 +128,7 @@ test/accuracy.py films simulated pens of known weight with two unlike cameras, i
 - The mean was within 0.2% of the truth. Uncorrected, it was 2.5% light in video and 4.6% in stills.
 - The mean's interval held the truth 94% to 95% of the time.
 - A class's interval held it at least 95% of the time, and mostly 97% to 99%. Those intervals are cautious: for a well-filled class, about 1.3 times as wide as they need to be.
+
+test/forecast_model.py checks the forecasts and refusals for 60 simulated pens against a plain model of the method. It doesn't measure how well the method foresees real growth.
 
 It hasn't been tried on real footage. A million sightings take about 3 seconds and 460 MB.

@@ -22,6 +22,11 @@ estimate() {
   "$PROGRAM" estimate --rig rig.json --samples samples.csv --stock 120000 "$@"
 }
 
+forecast() {
+  "$PROGRAM" forecast --rig rig.json --samples samples.csv --stock 118000 --classes 3,4,5,6 \
+    --on 2027-02-22 --sea 6,5,5.5,6,9,12,14,15,13,11,9,7 "$@"
+}
+
 cp "$(dirname "$0")"/../example/* .
 
 expect_exit 0 estimate sightings.csv --classes 3,4,5,6
@@ -40,6 +45,23 @@ expect_text out 'not checked for a bend (no mid-body point): 125'
 awk 'NR == 1 { print; next } { for (i = 0; i < 2000; i++) print i "-" $0 }' sightings.csv > large.csv
 expect_exit 0 estimate large.csv
 expect_text out 'Fish measured  248,000'
+
+expect_exit 0 forecast surveys.csv
+diff forecast.txt out
+expect_text err '2027-01-18 is withheld: fewer than 100 fish'
+
+# The limits in package.stet have to allow a list's recordings, wherever they are.
+mkdir lists
+ln -s ../murky.csv lists/link.csv
+printf '%s\n' date,sightings 2027-01-04,../jan-am.csv "2027-01-04,$PWD/jan-pm.csv" \
+  2027-01-18,link.csv 2027-02-01,./../sightings.csv > lists/surveys.csv
+expect_exit 0 forecast lists/surveys.csv
+diff forecast.txt out
+
+# The million sightings, pooled with the recording that they were copied from.
+{ cat surveys.csv; echo 2027-02-01,large.csv; } > large-surveys.csv
+expect_exit 0 forecast large-surveys.csv
+expect_text out '2027-02-01: 248,124 fish'
 
 expect_exit 3 sh -c '"$PROGRAM" lengths sightings.csv --rig rig.json > /dev/full'
 

@@ -1,7 +1,7 @@
 """Films a made-up pen whose true weights are known. It shares no code with the program.
 
 Fish are put anywhere in the water, and only those that land in both frames are written down, so
-large fish go missing just as they do at sea. Run it to write a small survey to the current folder.
+large fish go missing just as they do at sea. Run it to write the example's recordings to the current folder.
 """
 import json
 import random
@@ -122,3 +122,5 @@ def write_sightings(name, tracks):
 if __name__ == "__main__":
     rng = random.Random(1)
     write_survey(RIG, weigh(rng, 60), film(rng, RIG, 150, is_video=True))
+    for name, count, size in [("jan-am", 90, 0.95), ("jan-pm", 90, 0.95), ("murky", 20, 0.975)]:
+        write_sightings(f"{name}.csv", film(rng, RIG, count, is_video=False, size=size))
