@@ -171,19 +171,19 @@ fn print_lengths(measured: Survey) {
 // config, so that the limits in package.stet allow the files that it names, and no others.
 fn read_listing() -> (Listing, List<Path?>) {
   settings.load(() => {
-    options = cli.given<Options>() catch _ { panic("main has read the same options") }
-    :forecast(file, _, _) = options.command else panic("only a forecast has a list")
-    bytes = settings.read_file(file.path())
-    listed = listing.parse(bytes.utf8() else fail io.error(file.path(), :not_utf8))
+    // This closure can't capture anything, so it reads the command line again.
+    options = cli.given<Options>() catch e { fail Failure.bad_input("{e}") }
+    :forecast(file, _, _) = options.command else fail Failure.bad_input("the command has changed")
+    bytes = settings.read_file(file.path()) catch e { fail Failure.bad_input(e.unquoted()) }
+    text = bytes.utf8() else fail Failure.bad_input("{file.text()}: it isn't UTF-8 text")
+    listed = listing.parse(text)
     folder = file.setting().parent_folder().path_text()
     paths = listed.entries.map(entry => {
       Path.read(if entry.name.starts_with("/") { entry.name } else { "{folder}/{entry.name}" })
     })
 
     (listed, paths)
-  }) catch e {
-    fail Failure.bad_input(e.unquoted())
-  }
+  })
 }
 
 // Only one recording's sightings are in memory at a time.

@@ -696,6 +696,15 @@ test "a bad sea, date or samples file is refused before any survey is listed" wi
   })
 }
 
+test "a list that's missing, or isn't text, is refused" with scenarios {
+  with_surveys("", () => {
+    expect run_command("forecast nope --on 2027-03-01 {steady} {pen_options}")
+      == refusal("nope: no such file or folder")
+    write_file("surveys", [u8(255)])
+    expect forecast_on("2027-03-01") == refusal("surveys: it isn't UTF-8 text")
+  })
+}
+
 test "a list with no rows gives no forecast" with scenarios {
   with_surveys("", () => {
     expect forecast_on("2027-03-01") == CommandResult {
