@@ -1,7 +1,7 @@
 # Notes
 
 ## Open questions
-None.
+- What should `--target` say of a weight that's only reached after the last date allowed for a forecast? The ticket sets no limit on the date, but rule 10 forbids one so far ahead. The rule is kept: the line reads `6 kg not reached by 2027-03-01, the last date allowed`, and the run still exits with 0. Giving the later date would need an exception to rule 10.
 
 ## Rules that must always hold
 1. A fish followed through several frames counts once.
@@ -13,8 +13,10 @@ None.
 7. No curve is ever fitted to a fish whose condition factor is outside 0.5 to 2.5.
 8. No biomass is given when giants would make up more of it than the limit.
 9. A withheld survey shows no weight, and never affects a forecast's figures.
-10. No forecast reaches further ahead than its surveys reach back.
+10. No forecast reaches further ahead than its surveys reach back. That goes for a target date too.
 11. A forecast's classes add up exactly to the stock, and its biomass is its mean times the stock.
+12. A target date is the first day, from the latest good survey on, whose forecast mean reaches the target.
+13. Asking for a target changes none of the report's other figures.
 
 ## Other rules
 - A track name is one fish throughout its recording, however long its gaps, and a fish that returns under a new name counts again. Two rows with the same track and frame are refused as bad input.
@@ -32,3 +34,4 @@ None.
 - A fault in the list's rows is reported before a forecast date that's too early. A withheld survey's date counts as listed.
 - A fitted line that gains no more than 1e-12 of its height across the used surveys doesn't rise, so that rounding can't give a level one a forecast.
 - After the three refusals, there's also no forecast, with exit 1, if its figures are too large to hold, or the latest good survey's mean is 0.000 kg, which can't be scaled.
+- The search for a target also ends with the calendar, on 9999-12-31. A mean that's too large to hold reaches any target.
