@@ -2,10 +2,10 @@
 import time { Date, days_between }
 import ./classes { Boundaries, Stock }
 import ./estimate { Figure }
-import ./growth { Point }
 import ./history { GoodSurvey }
 import ./population { Margins }
 import ./sea { Sea }
+import ./trend { Trend }
 
 pub type Refusal =
   | too_few_surveys
@@ -24,6 +24,7 @@ pub type Forecast {
   pub readonly counts: List<Int>,
   pub readonly margins: Margins,
   pub readonly is_view_too_small: Bool,
+  pub readonly trend: Trend,
 }
   claim @counts.sum() == @stock
   claim every count in @counts { 0 <= count }
@@ -51,19 +52,10 @@ pub fn Forecast.new(
     (if succeeds { ahead <= back }) and (fails Refusal.too_far_ahead(_)) == (ahead > back)
   }
 
-  [first, .., latest] = used else fail Refusal.too_few_surveys
-  reach = days_between(first.date, latest.date)
-  if days_between(latest.date, date) > reach {
-    fail Refusal.too_far_ahead(latest.date.plus_days(reach) else panic("it's before `date`"))
-  }
-
-  points = used.map(one => Point {
-    degree_days: sea.degree_days(first.date, one.date),
-    mean_kg: F64(one.found.mean.best.units) / 1000.0,
-    sampling: one.found.margins.sampling,
-  })
-
-  grown = growth.project(points, sea.degree_days(first.date, date)) else fail Refusal.not_rising
+  [_, .., latest] = used else fail Refusal.too_few_surveys
+  trend = Trend(used, sea)
+  if date > trend.last_allowed() { fail Refusal.too_far_ahead(trend.last_allowed()) }
+  grown = trend.on(date) else fail Refusal.not_rising
 
   // The curve and the calibration are the same in every survey, so their errors don't average away.
   margins = Margins { ..latest.found.margins, sampling: grown.sampling }
@@ -81,5 +73,6 @@ pub fn Forecast.new(
     counts: classes.count_each(pen, boundaries, stock),
     margins,
     is_view_too_small: used.any(one => one.found.is_view_too_small),
+    trend,
   }
 }
