@@ -111,6 +111,8 @@ pub const cube_law = curve.fit([
   panic("these fit")
 }
 
+pub const steady = Sea { monthly: List.filled(12, 10.0) }
+
 pub const seasons = Sea {
   monthly: [6.0, 5.0, 5.5, 6.0, 9.0, 12.0, 14.0, 15.0, 13.0, 11.0, 9.0, 7.0],
 }
@@ -127,3 +129,6 @@ pub fn history_of(rows: [(Str, Size, F64)]) -> History {
 
   History(plain_rig, recordings, cube_law, 1000, Boundaries { kg: [] }, Standards { min_fish: 10 })
 }
+
+// Under the cube law, a line through the cube roots is a line through the lengths.
+pub const four_weeks: List<(Str, Size, F64)> = [("2027-01-04", 10, 0.5), ("2027-02-01", 10, 0.6)]

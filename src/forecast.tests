@@ -1,10 +1,9 @@
-import ./fixtures { cube_law, day, history_of, plain_rig, seasons, side_on }
+import ./fixtures { cube_law, day, four_weeks, history_of, plain_rig, seasons, side_on, steady }
 import ./curve { Curve }
 import ./estimate { Estimate, Standards }
 import ./measure { Tolerances }
 import ./survey { Survey }
 
-const steady = Sea { monthly: List.filled(12, 10.0) }
 const three_and_four = Boundaries { kg: [3, 4] }
 
 fn forecast_of(
@@ -15,9 +14,6 @@ fn forecast_of(
 ) -> Forecast {
   Forecast(history_of(rows).used(), day(date), sea, stock, three_and_four)
 }
-
-// Under the cube law, a line through the cube roots is a line through the lengths.
-const four_weeks: List<(Str, Size, F64)> = [("2027-01-04", 10, 0.5), ("2027-02-01", 10, 0.6)]
 
 test "fish that grew from 50 to 60 cm reach 70 cm in as many degree-days again" {
   found = forecast_of(four_weeks, "2027-03-01")
