@@ -17,6 +17,7 @@ import ./rig { Positive, Rig }
 import ./sea { Sea }
 import ./sightings { Sighting }
 import ./survey { Survey }
+import ./target { Target }
 
 type Command =
   | estimate(sightings: cli.File, PenOptions)  // report the mean weight, size classes and biomass
@@ -69,11 +70,14 @@ PenOptions is cli.Cli {
 }
 
 data Harvest {
-  on: Date,  // the day to forecast, on which --stock is the count expected
-  sea: Sea,  // the twelve monthly temperatures in °C, January first
+  on: Date,         // the day to forecast, on which --stock is the count expected
+  sea: Sea,         // the twelve monthly temperatures in °C, January first
+  target: Target?,  // also say when the mean weight reaches this
 }
 
-Harvest is cli.Cli { on as "--on DATE", sea as "--sea TEMPERATURES" }
+Harvest is cli.Cli {
+  on as "--on DATE", sea as "--sea TEMPERATURES", target as "--target KG"
+}
 
 // Every survey and every estimate is made by the figures on the command line.
 claim before Survey.new(_, _, tolerances) {
@@ -230,6 +234,9 @@ fn print_forecast(cameras: Rig, recordings: Recordings, pen: PenOptions, harvest
   }
 
   print("\n" + report.forecast_figures(found))
+  if harvest.target is some(wanted) {
+    print("\n" + report.target_line(wanted, wanted.arrival(found)))
+  }
 }
 
 fn main() -> u8 {

@@ -506,6 +506,29 @@ test "forecast prints the whole report" with scenarios {
   })
 }
 
+const pen7_options = "{seasonal} {pen_options} --stock 1501 --classes 4,4.5,5,6"
+
+fn with_pen7(scene: fn()) {
+  with_surveys("", () => {
+    write_file("rig", roomy_rig.replace(`"near_m"`, `"scale_error_percent": 1, "near_m"`))
+    write_file(
+      "pen7/surveys",
+      "date,sightings\n2028-02-21,am\n2027-12-20,dec\n2028-01-17,jan\n2028-02-21,pm\n",
+    )
+    write_file("pen7/dec", recording([
+      742, 636, 674, 666, 690, 610, 646, 634, 622, 630, 642, 650, 628, 674, 640, 550, 702, 646, 634,
+      670, 668,
+    ]))
+    write_file("pen7/jan", recording([
+      684, 724, 648, 714, 670, 670, 746, 686, 678, 706, 720, 678, 700, 646, 668, 664, 634, 628, 624,
+      672, 674, 668,
+    ]))
+    write_file("pen7/am", recording([702, 716, 684, 712, 732, 714, 754, 670, 702, 676, 672, 694]))
+    write_file("pen7/pm", recording([658, 660, 724, 620, 694, 622, 738, 708, 748, 682, 714]))
+    scene()
+  })
+}
+
 test "recordings are found beside their list, and pooled by date" with scenarios {
   expected = """
     Surveys        2027-12-20: 21 fish, 3.402 kg (95% interval 3.117 to 3.713)
@@ -526,25 +549,35 @@ test "recordings are found beside their list, and pooled by date" with scenarios
     Stock                 1,501
 
     """
-  with_surveys("", () => {
-    write_file("rig", roomy_rig.replace(`"near_m"`, `"scale_error_percent": 1, "near_m"`))
-    write_file(
-      "pen7/surveys",
-      "date,sightings\n2028-02-21,am\n2027-12-20,dec\n2028-01-17,jan\n2028-02-21,pm\n",
-    )
-    write_file("pen7/dec", recording([
-      742, 636, 674, 666, 690, 610, 646, 634, 622, 630, 642, 650, 628, 674, 640, 550, 702, 646, 634,
-      670, 668,
-    ]))
-    write_file("pen7/jan", recording([
-      684, 724, 648, 714, 670, 670, 746, 686, 678, 706, 720, 678, 700, 646, 668, 664, 634, 628, 624,
-      672, 674, 668,
-    ]))
-    write_file("pen7/am", recording([702, 716, 684, 712, 732, 714, 754, 670, 702, 676, 672, 694]))
-    write_file("pen7/pm", recording([658, 660, 724, 620, 694, 622, 738, 708, 748, 682, 714]))
-    options = "{seasonal} {pen_options} --stock 1501 --classes 4,4.5,5,6"
-    expect run_command("forecast pen7/surveys --on 2028-04-10 {options}")
+  with_pen7(() => {
+    expect run_command("forecast pen7/surveys --on 2028-04-10 {pen7_options}")
       == CommandResult { stdout: expected }
+  })
+}
+
+fn with_old_and_withheld_surveys(scene: fn()) {
+  with_surveys("2027-03-02,a 2027-03-03,b 2027-04-20,c 2027-06-01,d 2027-06-08,e", () => {
+    write_file("a", recording([
+      570, 628, 610, 604, 654, 622, 610, 684, 602, 576, 572, 602, 644, 650, 660, 684, 680, 644, 668,
+      644,
+    ]))
+    write_file("b", recording([
+      616, 674, 592, 558, 630, 644, 636, 640, 618, 602, 596, 616, 610, 656, 646, 580, 648, 622, 662,
+      676, 644,
+    ]))
+    write_file("c", recording([692, 684, 602, 582, 646]))
+    write_file("d", recording([
+      696, 688, 688, 670, 696, 690, 728, 654, 780, 576, 692, 722, 682, 662, 688, 716, 734, 634, 698,
+      666, 728, 670,
+    ]))
+    write_file(
+      "e",
+      recording([
+        674, 730, 666, 718, 656, 728, 698, 750, 730, 702, 690, 716, 698, 670, 722, 616, 698, 774,
+        718, 652, 738, 706, 680, 680, 704, 730, 696, 762, 678,
+      ]) + roomy_row("shadow", 1100.0),
+    )
+    scene()
   })
 }
 
@@ -568,27 +601,7 @@ test "old and withheld surveys are listed, and left out of the forecast" with sc
     Stock                  999
 
     """
-  with_surveys("2027-03-02,a 2027-03-03,b 2027-04-20,c 2027-06-01,d 2027-06-08,e", () => {
-    write_file("a", recording([
-      570, 628, 610, 604, 654, 622, 610, 684, 602, 576, 572, 602, 644, 650, 660, 684, 680, 644, 668,
-      644,
-    ]))
-    write_file("b", recording([
-      616, 674, 592, 558, 630, 644, 636, 640, 618, 602, 596, 616, 610, 656, 646, 580, 648, 622, 662,
-      676, 644,
-    ]))
-    write_file("c", recording([692, 684, 602, 582, 646]))
-    write_file("d", recording([
-      696, 688, 688, 670, 696, 690, 728, 654, 780, 576, 692, 722, 682, 662, 688, 716, 734, 634, 698,
-      666, 728, 670,
-    ]))
-    write_file(
-      "e",
-      recording([
-        674, 730, 666, 718, 656, 728, 698, 750, 730, 702, 690, 716, 698, 670, 722, 616, 698, 774,
-        718, 652, 738, 706, 680, 680, 704, 730, 696, 762, 678,
-      ]) + roomy_row("shadow", 1100.0),
-    )
+  with_old_and_withheld_surveys(() => {
     expect forecast_on("2027-07-01", "{seasonal} --stock 999 --classes 4,5") == CommandResult {
       stdout: expected,
       stderr: "penweight: 2027-04-20 {too_few_fish}\n"
@@ -740,5 +753,98 @@ test "a forecast's warning follows its uncertainty" with scenarios {
     expect forecast_on("2027-03-01").stdout.contains(
       "not included\nWarning        the longest fish hardly ever fit in view, so these figures may be low\n\n"
     )
+  })
+}
+
+test "a target's line ends the report" with scenarios {
+  expected = """
+    Surveys        2027-01-04: 22 fish, 3.341 kg (95% interval 3.065 to 3.641)
+                   2027-02-01: 24 fish, 3.926 kg (95% interval 3.675 to 4.194)
+
+    Forecast       2027-02-22, from 2 surveys
+    Mean weight    4.407 kg (95% interval 3.907 to 4.972)
+    Biomass        4,407 kg (95% interval 3,907 to 4,972)
+    Uncertainty    sampling 11.8%, curve 2.4%, calibration not included
+
+    Size class     Share   Fish
+    under 3 kg      0.0%      0
+    3 to 4 kg      25.1%    251
+    4 to 5 kg      57.0%    570
+    5 kg and over  17.9%    179
+    Stock                 1,000
+
+    Target         4.25 kg on 2027-02-16
+
+    """
+  with_surveys("2027-01-04,jan 2027-02-01,feb", () => {
+    expect forecast_on("2027-02-22", "{steady} --target 4.25") == CommandResult { stdout: expected }
+  })
+}
+
+// The target adds `verdict` to a successful run, and changes nothing else.
+fn expect_target(command: Str, kg: Str, verdict: Str) {
+  without = run_command(command)
+  expect run_command("{command} --target {kg}") == CommandResult {
+    stdout: "{without.stdout}\nTarget         {verdict}\n",
+    stderr: without.stderr,
+  }
+}
+
+test "a target's date may be after --on, up to the last date allowed" with scenarios {
+  (kg, verdict) = each(
+    ("4.50", "4.5 kg on 2027-02-26"),
+    ("4.576", "4.576 kg on 2027-03-01"),
+    ("4.577", "4.577 kg not reached by 2027-03-01, the last date allowed"),
+    ("100.0", "100 kg not reached by 2027-03-01, the last date allowed"),
+  )
+  with_surveys("2027-01-04,jan 2027-02-01,feb", () => {
+    expect_target("forecast surveys --on 2027-02-08 {steady} {pen_options}", kg, verdict)
+  })
+}
+
+// The latest survey's own mean is 4.138 kg.
+test "a target is compared with the line, to the gram" with scenarios {
+  (kg, verdict) = each(
+    ("4.296", "4.296 kg on 2028-03-04"),
+    ("4.297", "4.297 kg on 2028-03-05"),
+    ("4.15", "4.15 kg already by 2028-02-21"),
+  )
+  with_pen7(() => {
+    expect_target("forecast pen7/surveys --on 2028-03-20 {pen7_options}", kg, verdict)
+  })
+}
+
+test "a target's days are counted from the latest good survey, not a withheld one" with scenarios {
+  options = "{seasonal} {pen_options} --stock 999 --classes 4,5"
+  with_old_and_withheld_surveys(() => {
+    expect_target("forecast surveys --on 2027-07-01 {options}", "4.1", "4.1 kg on 2027-06-04")
+  })
+}
+
+test "with no forecast there's no target line, even for a weight that's reached" with scenarios {
+  (latest, date) = each(("short", "2027-02-15"), ("feb", "2027-03-02"), ("level", "2027-02-15"))
+  with_surveys("2027-01-04,jan 2027-02-01,{latest}", () => {
+    write_file("level", "{roomy_header}\n{january.lines()[1..].reversed().join("\n")}\n")
+    without = forecast_on(date, seasonal)
+    expect without.exit_code == 1
+    expect forecast_on(date, "{seasonal} --target 3") == without
+  })
+}
+
+test "a target that isn't one weight above 0, in whole grams, is bad input" with scenarios {
+  why = "--target must be one weight in kg, above 0 and in whole grams, such as 4.5 (see --help)"
+  with_surveys("2027-01-04,jan 2027-02-01,feb", () => {
+    for kg in ["0", "-1", "4.0005", "4,5", "5kg", "nan", "99999999999999999"] {
+      expect forecast_on("2027-03-01", "{steady} --target {kg}") == refusal(why)
+    }
+  })
+}
+
+test "only forecast takes a target" with scenarios {
+  command = each(estimate_command, "lengths seen --rig rig")
+  with_tool(() => {
+    outcome = run_command("{command} --target 5")
+    expect (outcome.exit_code, outcome.stdout) == (2, "")
+    expect outcome.stderr.contains("--target")
   })
 }

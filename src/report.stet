@@ -10,6 +10,7 @@ import ./history { History }
 import ./measure { Rejection }
 import ./population { Margins }
 import ./survey { Fish, Survey }
+import ./target { Arrival, Target }
 
 const most_giants_named = 10
 
@@ -96,6 +97,16 @@ pub fn forecast_figures(found: Forecast) -> Text {
     + biomass_lines(found.biomass, found.margins, found.is_view_too_small)
     + "\n"
     + forecast_class_table(found)
+}
+
+pub fn target_line(target: Target, arrival: Arrival) -> Text {
+  verdict = match arrival {
+    :already_by(date) => "already by {date}"
+    :on(date) => "on {date}"
+    :not_by(date) => "not reached by {date}, the last date allowed"
+  }
+
+  line("Target", "{target} kg {verdict}")
 }
 
 fn biomass_lines(biomass: Figure, margins: Margins, is_view_too_small: Bool) -> Text {
