@@ -11,6 +11,7 @@ import subprocess
 import sys
 from collections import Counter, namedtuple
 from datetime import date, timedelta
+from functools import partial
 from math import exp, hypot
 from statistics import linear_regression
 
@@ -82,6 +83,21 @@ def check_the_figures(found, used, root_at, samples):
     assert sum(found.counts) == STOCK
 
 
+def check_the_targets(forecast, plain, means):
+    """`means` has each allowed day's mean. The targets are on some of those, and a gram above."""
+    days = list(means)
+    for near in days[0], days[len(days) // 2], days[-1]:
+        for kg in means[near], round(means[near] + 0.001, 3):
+            day = next((day for day in days if means[day] >= kg), None)
+            if day is None:
+                verdict = f"not reached by {days[-1]}, the last date allowed"
+            else:
+                verdict = f"already by {day}" if day == days[0] else f"on {day}"
+            outcome = forecast("--target", kg)
+            assert (outcome.returncode, outcome.stderr) == (0, plain.stderr)
+            assert outcome.stdout == f"{plain.stdout}\nTarget         {kg:g} kg {verdict}\n"
+
+
 def check_a_pen(rng):
     """Returns how the forecast ended."""
     samples = weigh(rng, 200)
@@ -91,7 +107,8 @@ def check_a_pen(rng):
     on = days[-1] + timedelta(rng.randrange(50))
     sea = [rng.randint(30, 180) / 10 for _ in range(12)]
     estimates = {day: (run("estimate", file), file) for day, file in record(rng, days).items()}
-    outcome = run("forecast", "surveys.csv", "--on", on, "--sea", ",".join(map(str, sea)))
+    forecast = partial(run, "forecast", "surveys.csv", "--on", on, "--sea", ",".join(map(str, sea)))
+    outcome = forecast()
 
     good = [Survey(day, parse(ran.stdout), file)
             for day, (ran, file) in estimates.items() if ran.returncode == 0]
@@ -127,6 +144,8 @@ def check_a_pen(rng):
         return refused("doesn't rise")
     assert outcome.returncode == 0 and f"{on}, from {len(used)} surveys" in figures
     check_the_figures(parse(figures), used, root_at, samples)
+    allowed = [used[-1].day + timedelta(n) for n in range((last_allowed - used[-1].day).days + 1)]
+    check_the_targets(forecast, outcome, {day: round(root_at(roots, day) ** 3, 3) for day in allowed})
     return "forecast"
 
 
