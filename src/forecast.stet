@@ -32,6 +32,10 @@ pub type Forecast {
   claim 0 <= @mean.low <= @mean.best <= @mean.high
   claim 0 <= @biomass.low <= @biomass.best <= @biomass.high
 
+  // The mean is the trend's on that date, to the nearest gram.
+  claim @trend.on(@date) is some(grown)
+    and (1000.0 * grown.mean_kg).round().to_int() == @mean.best.units
+
 // `used` is oldest first. It can't hold a withheld survey, which has no Estimate.
 pub fn Forecast.new(
   used: [GoodSurvey],
@@ -44,6 +48,9 @@ pub fn Forecast.new(
 
   claim (fails Refusal.too_few_surveys) == (used.size < 2)
   claim if succeeds { result.date == date and result.stock == stock }
+  claim if succeeds {
+    result.trend.first == used[0].date and result.trend.latest == used[used.size - 1].date
+  }
 
   // It's refused as too far ahead just if it reaches further ahead than its surveys reach back.
   claim if used is [oldest, .., newest] {

@@ -108,6 +108,13 @@ claim before Forecast.new(used, date, _, stock, _) {
     }
 }
 
+// A target is the one in the options, and is only sought in the forecast that was printed.
+claim before Target.arrival(wanted, found) {
+  report.forecast_figures(found) called and any cli.read<Options>(_, _, _, _, _) returned options {
+    options.command is :forecast(_, _, harvest) and harvest.target == wanted
+  }
+}
+
 // The ways that a run can fail. Each one holds the message for the user.
 type Failure = withheld(Text) | no_forecast(Text) | bad_input(Text) | lost_output(Text)
 

@@ -12,7 +12,7 @@ pub type Trend {
   pub readonly latest: Date,
   sea: Sea,
   points: List<Point>,
-}
+} where @first <= @latest
 
 // `used` is oldest first.
 pub fn Trend.new(used: [GoodSurvey], sea: Sea) -> Trend {
