@@ -1,6 +1,6 @@
 # penweight
 
-Estimates a salmon pen's mean weight, size classes and biomass from stereo camera sightings, without netting the fish. It triangulates each length, rejects bent and badly angled fish, and counts each tracked fish once. Weights come from a power curve fitted to hand-weighed fish, and sizes that are less likely to fit in view count for more. From several dated surveys, it forecasts the pen for harvest day.
+Estimates a salmon pen's mean weight, size classes and biomass from stereo camera sightings, without netting the fish. It triangulates each length, rejects bent and badly angled fish, and counts each tracked fish once. Weights come from a power curve fitted to hand-weighed fish, and sizes that are less likely to fit in view count for more. From several dated surveys, it forecasts the pen for harvest day, and says when it will reach a target weight.
 
 ## Running it
 
@@ -77,6 +77,19 @@ A forecast has limits that its interval doesn't cover:
 - **One curve serves all dates,** as does one rig, so fish that get fatter or leaner for their length aren't noticed.
 - **Disease, starving or grading isn't foreseen.** The fish are taken to go on growing as they have.
 
+### A target weight
+
+Add `--target 5` to that command, and the same report ends with a blank line and:
+
+    Target         5 kg on 2027-02-28
+
+**The date has no interval.** In simulated pens with seven weekly surveys, the date for a target two weeks off typically missed by 4 days, and at worst by 13.
+
+- **The target** is one weight in kg, above 0 and in whole grams. Only `forecast` takes it, and it still needs `--on`. If there's no forecast for that date, there's no target line.
+- **The date** is the first day, from the latest good survey on, whose forecast mean is at least the target, to the nearest gram. It may be before or after `--on`.
+- **If the line is there on that survey's own date,** it says `4 kg already by 2027-02-01`. The line decides this, and not the survey's own mean.
+- **No date is given further ahead than the surveys reach back,** as for any forecast. It then says `6 kg not reached by 2027-03-01, the last date allowed`, and still exits with 0.
+
 ## The input
 
 example/ has one of each file.
@@ -121,6 +134,7 @@ Proved, for the figures that the report is printed from, in any run that finishe
 | A forecast is handed every good survey within 90 days of the latest good one, and no old or withheld one. | That it fits its line to them all, and that a withheld survey's line shows no weight, though no weight is kept for it. |
 | There's no forecast from fewer than two surveys, or one that reaches further ahead than they reach back. Neither reason is given falsely. | The last date allowed, whether the line rises, and that surveys which pass get a forecast. |
 | A forecast is for the date and the stock in the options. Its classes add up exactly to that stock, and none is negative. Its biomass is exactly its mean times the stock, and both lie inside their intervals. | Degree-days, the line, the mean, the margins, the warning, and how the fish are shared among the classes. |
+| A target's date is the first day, from the latest used survey on, on which the line that gave the forecast's mean reaches the target in the options, to the nearest gram. It's never further ahead than the surveys reach back. A target is only called not reached if no day up to that limit reaches it. | The line's mean on each day, and that asking for a target changes nothing else in the report. |
 
 Also only tested: the correction, that it never favors a shorter fish, that the order of the rows doesn't matter, and printing. The ranges of the options and of the numbers in the files are checked at run time, as they're read.
 
@@ -129,6 +143,6 @@ test/accuracy.py films simulated pens of known weight with two unlike cameras, i
 - The mean's interval held the truth 94% to 95% of the time.
 - A class's interval held it at least 95% of the time, and mostly 97% to 99%. Those intervals are cautious: for a well-filled class, about 1.3 times as wide as they need to be.
 
-test/forecast_model.py checks the forecasts and refusals for 60 simulated pens against a plain model of the method. It doesn't measure how well the method foresees real growth.
+test/forecast_model.py checks the forecasts, target dates and refusals for 60 simulated pens against a plain model of the method. It doesn't measure how well the method foresees real growth.
 
 It hasn't been tried on real footage. A million sightings take about 3 seconds and 460 MB.

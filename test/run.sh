@@ -50,6 +50,9 @@ expect_exit 0 forecast surveys.csv
 diff forecast.txt out
 expect_text err '2027-01-18 is withheld: fewer than 100 fish'
 
+expect_exit 0 forecast surveys.csv --target 5
+{ cat forecast.txt; printf '\nTarget         5 kg on 2027-02-28\n'; } | diff - out
+
 # The limits in package.stet have to allow a list's recordings, wherever they are.
 mkdir lists
 ln -s ../murky.csv lists/link.csv
