@@ -116,32 +116,31 @@ The intervals take these on trust, and don't cover their being wrong:
 
 ## What's proved, and what's tested
 
-Proved, for the figures that the report is printed from, in any run that finishes:
+The proofs cover the rules below, in any run that finishes. **The measurements and the statistics are only tested:** the lengths, angles and bends, the weight curve, the correction, the mean, the growth line, the widths of the intervals, and how fish are shared among the classes. So are reading the files and the command line, passing the right data from each step to the next, and printing.
 
-| Proved | Where the proof stops, and tests take over |
+| Proved | Only tested |
 |-|-|
-| No track of a recording gives more than one fish, and the used and the rejected sightings add up to all that were read. | Reading the file, and handing on all of its rows. |
-| A sighting is only used if it's in both frames, the cameras agree on it, and it's within the rig's distances and the limit on angle. If both cameras saw its middle, it's within the limit on bulge too. Every such sighting is used, unless it's too much shorter than a yardstick frame of its track. | Triangulation, which includes undoing the lenses' distortion. That the yardstick is the median, that the formulas for length, angle and bulge are the right ones, and the reason that's given for a rejection. |
-| A track gives a fish exactly when it has such a sighting. Its length is the median of those that were used, and of no others. It's marked as checked for a bend exactly when one of those has a mid-body point. | Taking a median, and counting the fish that weren't checked. |
-| No curve is fitted to a fish whose condition factor is outside 0.5 to 2.5, give or take 1e-14 for rounding. | That every plausible fish is accepted and used, and the line that a refusal names. |
-| The hand-weighed range runs from the shortest hand-weighed fish to the longest. | The curve itself, and which samples can't give one. |
-| There's no biomass if too few fish were measured, too many are outside that range, or too much of it is extrapolated. None of those reasons is given falsely. | Working out how much is extrapolated. Also that a survey which passes gets a biomass, since one can still be withheld as too large to be real. |
-| There's no biomass if giants make up more of it than their limit. That's the reason given exactly when they do, and the other three limits are met. | Which fish are giants, working out their share, and counting and naming them. |
-| The limits and the stock count that those rules use are the ones in the options. | Reading the command line, the defaults, and the class boundaries. |
-| The numbers in the size classes add up exactly to the stock count, and none is negative. | How the fish are shared among the classes. |
-| The biomass is exactly the mean weight times the stock count. The mean, the biomass and each class's number lie inside their own intervals. | The mean itself, and the widths of the intervals. |
-| Pooling keeps as many fish as the recordings have, and none of them twice. Each dated survey is held to the limits above. | Reading the list, grouping it by date, and refusing a copied recording. |
-| A forecast is handed every good survey within 90 days of the latest good one, and no old or withheld one. | That it fits its line to them all, and that a withheld survey's line shows no weight, though no weight is kept for it. |
-| There's no forecast from fewer than two surveys, or one that reaches further ahead than they reach back. Neither reason is given falsely. | The last date allowed, whether the line rises, and that surveys which pass get a forecast. |
-| A forecast is for the date and the stock in the options. Its classes add up exactly to that stock, and none is negative. Its biomass is exactly its mean times the stock, and both lie inside their intervals. | Degree-days, the line, the mean, the margins, the warning, and how the fish are shared among the classes. |
-| A target's date is the first day, from the latest used survey on, on which the line that gave the forecast's mean reaches the target in the options, to the nearest gram. It's never further ahead than the surveys reach back. A target is only called not reached if no day up to that limit reaches it. | The line's mean on each day, and that asking for a target changes nothing else in the report. |
+| A track gives at most one fish. The used and the rejected sightings add up to all that were read. | The reason given for a rejection. |
+| A sighting is used only if it's in both frames, the cameras agree on it, it's within the rig's distances, and it isn't badly angled. If both cameras saw its middle, that doesn't bulge too much. | |
+| Every sighting that passes those checks is used, unless it's too much shorter than its track's typical frame. A track with even one that passes gives a fish. | That the typical frame is the median one. |
+| A fish's length comes from all of its used sightings, and no others. It counts as checked for a bend exactly when one of them has a mid-body point. | That the length is their median, and the count of unchecked fish. |
+| No curve is fitted to a fish whose condition factor is outside 0.5 to 2.5. The hand-weighed range runs from the shortest fish in the fit to the longest. | That every plausible fish is in the fit, and when samples are refused. |
+| There's no biomass if too few fish were measured, too many are outside that range, too much of it comes from those, or too much comes from giants. The reason given is the first of these limits that's broken. | Which fish are giants, and the two shares of the biomass. That a survey within the limits gets a biomass. |
+| The limits, the stock count, the forecast's date and the target are the ones in the options. | The defaults, and that the right rig, temperatures and class boundaries are used. |
+| In an estimate or a forecast, the size classes add up exactly to the stock count, and none is negative. The biomass is exactly the mean times the stock count. The mean, the biomass and any class with an interval lie inside their intervals. | |
+| Pooling a date's recordings keeps their total number of fish, and no recording's track counts twice. Every survey that's used has met the limits above. | That each date gets its own recordings, and that an exact copy is refused. Any other copy counts twice. |
+| The surveys chosen for a forecast are all the good ones within 90 days of the latest good one, and no old or withheld one. | That the line is fitted to them all, and that a withheld survey shows no weight. |
+| There's no forecast from fewer than two surveys, or further ahead than they reach back. Neither reason is given falsely. | The last date allowed, as that refusal gives it. Whether the line rises, and that surveys which pass get a forecast. |
+| A target's date is the first day, from the latest used survey on, on which the forecast's own line reaches the target, to the nearest gram. It's never further ahead than the surveys reach back. "Not reached" means that no day up to that limit reaches it. | That asking for a target changes nothing else in the report. |
 
-Also only tested: the correction, that it never favors a shorter fish, that the order of the rows doesn't matter, and printing. The ranges of the options and of the numbers in the files are checked at run time, as they're read.
+Also only tested: that the correction never favors a shorter fish, the warning about the longest fish, and that the order of the rows doesn't matter. The ranges of the options and of the numbers in the files are checked at run time, as they're read.
 
 test/accuracy.py films simulated pens of known weight with two unlike cameras, in stills and in video. It checks that a survey of 12,000 fish finds the mean within 1%. Then, over 2,800 small surveys, it checks that the mean's 95% interval and each class's hold the truth at least 90% of the time, and aren't needlessly wide. Averaged over 20 runs with different seeds:
 - The mean was within 0.2% of the truth. Uncorrected, it was 2.5% light in video and 4.6% in stills.
 - The mean's interval held the truth 94% to 95% of the time.
 - A class's interval held it at least 95% of the time, and mostly 97% to 99%. Those intervals are cautious: for a well-filled class, about 1.3 times as wide as they need to be.
+
+Its video has a frame for every 12 cm that a fish swims. At 40 cm, the mean reads about 0.7% heavy, and a large survey's interval misses too often (see REVIEWS.md).
 
 test/forecast_model.py checks the forecasts, target dates and refusals for 60 simulated pens against a plain model of the method. It doesn't measure how well the method foresees real growth.
 
