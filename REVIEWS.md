@@ -30,3 +30,35 @@ The program does each of these by design or by a gap that's already named. The f
 - **Lengths and the correction.** A separate simulator with ten setups, in stills and video: stacked, swapped, upside-down, toed-in and wide-angle cameras, thin and tight views, and diving fish. Also bursts, hovering fish, dropped frames, and stills mixed with video. Every length was right to the millimeter. Apart from the bug, means of 40,000 fish were within 1%, or else came with the warning.
 - **Files.** Byte-order marks, CR LF, shuffled and joined files, files cut short, repeated columns, odd track and folder names, links, pipes, a full disk, and `lengths` piped into `estimate`. A list that's reached through a link looks for its recordings beside the link.
 - **Extremes.** 12,000 runs with wild calibrations, samples, temperatures, stocks and dates gave no panic, and no NaN in a report. 13,000 recordings took 2.4 s, and a million frames of one track 2.3 s.
+
+## 2027-01-08, a second look (at 37a1c34)
+The bug and the questions above still stand, and aren't repeated here.
+
+### Bug: marks that are off by a pixel or two make the pen read heavy, if the cameras see far
+- **Input.** The pen of test/simulated_pen.py, seen to 3 m: set `far_m=3` and `CENTER, REACH = (0.1, 0, 2.2), 2.5`. Set `BASELINE`, and the noise in `marks` (0.7 pixels as it stands), as in the table. With `rng = random.Random(seed)`, take `film(rng, RIG, 2000, False)` and `weigh(rng, 60)`, and run `estimate` with its default limits.
+- **Right answer.** A mean near the true 3.944 kg, 5.6% of the fish at 6 kg or over, and an interval that holds the truth about 95% of the time, or else a warning. The noise has no bias, and the program accepts cameras that disagree by 5 pixels. README.md does take on trust that each mark is "on the right spot", but no tracker is exact, and its own accuracy figures come from marks with 0.7 pixels of noise.
+- **What it did.** It read heavy and overfilled the top classes, with exit 0 and no warning. The table is for seeds 1 to 400, without the surveys that were withheld. The only sign is that many straight fish are rejected as "bent". A separate simulator agreed. Video did better at 25 cm and 2 pixels (0.4% heavy), but not at 12 cm (4.0%, over 20 runs). The example's rig, which sees to 1.6 m, was fine at 2 pixels.
+
+| Cameras apart | Noise, in pixels | Mean, too heavy by | Interval held the truth | 6 kg or over |
+|-|-|-|-|-|
+| 25 cm | 0 | 0.1% | 94% | 5.7% |
+| 25 cm | 0.7 | 0.6% | 92% | 6.0% |
+| 25 cm | 2 | 2.4% | 66% | 7.6% |
+| 12 cm | 0.7 | 1.5% | 81% | 6.7% |
+| 12 cm | 2 | 4.8% | 32% | 10.3% |
+
+### For the owner to decide
+Each of these exits with 0. Where example/ is used, its mean is otherwise 4.240 kg.
+
+7. **Should fish that are far too small be treated like giants?** Many pens hold cleaner fish. Add 12 sightings of 20 cm to the example, and they count as salmon: the mean falls by 5%, to 4.032 kg. The only signs are a wider interval and the count of fish outside the range.
+8. **Should a hand-weighed fish have a greatest length?** A row in millimeters and grams, `714,3820`, has the same condition factor as `71.4,3.82`, so it's accepted. The range then ends at 714 cm, and nothing is a giant. One false fish of 115 cm, which is otherwise withheld, gives 4.557 kg and a warning that this "may be low".
+9. **Will the cameras ever be winched up or down while filming?** In a simulated pen where fish crossed the view from top to bottom, side-on, the mean was 1.8% light with no warning. The interval held the truth in 22 of 60 surveys, each of about 2,600 fish. It held in 59 when they swam past.
+10. **Should a forecast warn when its surveys don't fit the line?** Six weekly surveys rose from 2.947 to 3.490 kg, and a seventh, as if after grading, gave 3.015 kg (2.858 to 3.180). The forecast for a week later was 3.343 kg (3.190 to 3.503). README.md says that grading isn't foreseen, but here it has already been measured.
+11. **Should a cell be allowed to span lines?** In a hand-typed notes column, two ditto marks (`"`) make one quoted cell of the rows between them. That's valid CSV, but with them on the 5th and 31st rows of the samples, 26 of the 60 fish vanish, and the mean is 4.206 kg. Sightings, and rows in a list of surveys, vanish in the same way.
+12. **Should the warning about the longest fish come sooner?** With `far_m=1.1` in the simulated pen, 600 stills and 60 fish weighed at random, 32 of 100 runs gave a biomass with no warning. They averaged 1.9% light, and put 4.3% of the fish at 6 kg or over, for a true 5.6%. README.md does ask for the pen's largest fish to be weighed.
+
+### What was tried, and was right
+- **Forecast intervals,** which no test measures. In pens that grow as the method assumes, with 2, 4 or 7 surveys and 21 to 90 days ahead, they held the truth 93% to 94% of the time (600 seeds each), and the mean was within 0.3%.
+- **Class intervals** in graded pens, with up to 12% scatter about the curve, held it at least 92% of the time.
+- **Files.** Bare CRs, UTF-16, Latin-1, semicolons, ragged rows, a tail of NULs, `NaN` and `NA` cells, other date formats, repeated or unknown rig fields, and a list that names itself or a folder were all refused with exit 2. A rotation that was left out, reversed or in degrees was withheld. Index columns, quoted cells, a list on standard input, and `..` through a linked folder were read rightly.
+- **Size.** A million samples, or 20,000 extra columns, took under a second. A million sightings took 6 s with 100 class boundaries, and 42 s with 1,000.
