@@ -848,3 +848,71 @@ test "only forecast takes a target" with scenarios {
     expect outcome.stderr.contains("--target")
   })
 }
+
+// A survey each week from January 4, of 21 fish that are 3 mm apart.
+fn with_weekly_surveys(shortest_mm: [Int], scene: fn()) {
+  dates = ["01-04", "01-11", "01-18", "01-25", "02-01", "02-08", "02-15"]
+  with_surveys(List.filled_by(shortest_mm.size, at => "2027-{dates[at]},w{at}").join(" "), () => {
+    for at, mm in shortest_mm {
+      write_file("w{at}", recording(List.filled_by(21, n => mm + 3 * n)))
+    }
+
+    scene()
+  })
+}
+
+test "a forecast warns of a grading that its latest survey measured" with scenarios {
+  expected = """
+    Surveys        2027-01-04: 21 fish, 3.216 kg (95% interval 3.070 to 3.370)
+                   2027-01-11: 21 fish, 3.367 kg (95% interval 3.216 to 3.525)
+                   2027-01-18: 21 fish, 3.522 kg (95% interval 3.367 to 3.684)
+                   2027-01-25: 21 fish, 3.682 kg (95% interval 3.522 to 3.848)
+                   2027-02-01: 21 fish, 3.846 kg (95% interval 3.681 to 4.018)
+                   2027-02-08: 21 fish, 4.015 kg (95% interval 3.845 to 4.193)
+                   2027-02-15: 21 fish, 3.276 kg (95% interval 3.128 to 3.431)
+
+    Forecast       2027-02-22, from 7 surveys
+    Mean weight    3.813 kg (95% interval 3.663 to 3.969)
+    Biomass        3,813 kg (95% interval 3,663 to 3,969)
+    Uncertainty    sampling 3.1%, curve 2.5%, calibration not included
+    Warning        the latest survey is off the line, so if the pen was graded, drop the surveys before that
+
+    Size class     Share   Fish
+    under 3 kg      0.0%      0
+    3 to 4 kg      67.5%    675
+    4 to 5 kg      32.5%    325
+    5 kg and over   0.0%      0
+    Stock                 1,000
+
+    """
+  with_weekly_surveys([610, 620, 630, 640, 650, 660, 614], () => {
+    expect forecast_on("2027-02-22") == CommandResult { stdout: expected }
+  })
+}
+
+test "a dip that leaves the line inside the latest interval brings no warning" with scenarios {
+  expected = """
+    Surveys        2027-01-04: 21 fish, 3.216 kg (95% interval 3.070 to 3.370)
+                   2027-01-11: 21 fish, 3.444 kg (95% interval 3.291 to 3.604)
+                   2027-01-18: 21 fish, 3.682 kg (95% interval 3.522 to 3.848)
+                   2027-01-25: 21 fish, 3.617 kg (95% interval 3.460 to 3.782)
+
+    Forecast       2027-02-01, from 4 surveys
+    Mean weight    3.863 kg (95% interval 3.671 to 4.065)
+    Biomass        3,863 kg (95% interval 3,671 to 4,065)
+    Uncertainty    sampling 4.5%, curve 2.4%, calibration not included
+
+    Size class     Share   Fish
+    under 3 kg      0.0%      0
+    3 to 4 kg      63.3%    633
+    4 to 5 kg      36.7%    367
+    5 kg and over   0.0%      0
+    Stock                 1,000
+
+    Target         6 kg not reached by 2027-02-15, the last date allowed
+
+    """
+  with_weekly_surveys([610, 625, 640, 636], () => {
+    expect forecast_on("2027-02-01", "{steady} --target 6") == CommandResult { stdout: expected }
+  })
+}
