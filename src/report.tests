@@ -1,6 +1,7 @@
 import vectors { vec3 }
+import ./classes { Boundaries }
 import ./curve { Sample }
-import ./fixtures { cube_law, history_of, plain_rig, sighting_of }
+import ./fixtures { cube_law, day, history_of, plain_rig, seasons, sighting_of }
 import ./measure { Tolerances }
 
 test "the range that's printed is the one that fish are judged by, even for half millimeters" {
@@ -50,4 +51,30 @@ test "the list of surveys marks those that a forecast leaves out" {
                    2027-05-10: 9 fish, withheld
 
     """
+}
+
+type Millimeters = Int where 0 <= it <= 40
+type DaysAhead = Int where 0 <= it <= 21
+
+// The fish grow by 45 mm a week, give or take, so a survey may be above the line or below it.
+test "a forecast warns just if, on the latest survey's date, it would contradict that survey" (
+  offsets: [Millimeters; 4],
+  spread: Millimeters,
+  ahead: DaysAhead,
+) {
+  var rows = List<(Str, Size, F64)>()
+  for week, date in ["2027-01-04", "2027-01-11", "2027-01-18", "2027-01-25"] {
+    mm = 550 + 45 * week + offsets[week]
+    for length in [mm - spread, mm + spread] { rows.push((date, 5, F64(length) / 1000.0)) }
+  }
+
+  used = history_of(rows + [("2027-01-26", 9, 0.5)]).used()
+  [then, later] = [0, ahead].map(days => {
+    date = day("2027-01-25").plus_days(days) else panic("it's in the calendar")
+    Forecast(used, date, seasons, 1000, Boundaries { kg: [] })
+  }) else panic("there are two dates")
+
+  measured = used[3].found.mean
+  expect forecast_figures(later).contains("the latest survey is off the line")
+    == (then.mean.best < measured.low or then.mean.best > measured.high)
 }
