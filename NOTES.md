@@ -1,7 +1,7 @@
 # Notes
 
 ## Open questions
-- What should `--target` say of a weight that's only reached after the last date allowed for a forecast? The ticket sets no limit on the date, but rule 10 forbids one so far ahead. The rule is kept: the line reads `6 kg not reached by 2027-03-01, the last date allowed`, and the run still exits with 0. Giving the later date would need an exception to rule 10.
+None.
 
 ## Rules that must always hold
 1. A fish followed through several frames counts once.
@@ -17,6 +17,7 @@
 11. A forecast's classes add up exactly to the stock, and its biomass is its mean times the stock.
 12. A target date is the first day, from the latest good survey on, whose forecast mean reaches the target.
 13. Asking for a target changes none of the report's other figures.
+14. A warning changes no figure, and no exit code.
 
 ## Other rules
 - A track name is one fish throughout its recording, however long its gaps, and a fish that returns under a new name counts again. Two rows with the same track and frame are refused as bad input.

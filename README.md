@@ -69,13 +69,14 @@ It takes every option of `estimate`, and `--stock` is the count expected on that
 - **A withheld survey** shows only its count of fish, and isn't used. Its date and reason go to standard error, with the recording of each giant that's named. That alone doesn't fail the run.
 - **The forecast uses** the latest good survey, and good ones at most 90 days before it. Earlier ones are marked `too old`.
 - **The mean** comes from a straight line, fitted by least squares to the cube roots of the printed means against degree-days. Each day adds its month's temperature, counting the first date and not the last. The surveys' sampling margins are carried through that line. The curve and calibration margins are the latest good survey's, since they don't average away.
-- **The size classes** are the latest good survey's, with every weight scaled up or down to the forecast mean. They have no intervals. The warning about the longest fish appears if any used survey has it.
+- **The size classes** are the latest good survey's, with every weight scaled up or down to the forecast mean. They have no intervals.
 - **There's no forecast,** and only the surveys are listed, if fewer than two are used, if the date is further after the latest good one than that is after the first used one, or if the line doesn't rise. For a date that's too far ahead, the message gives the last one allowed.
 
 A forecast has limits that its interval doesn't cover:
 - **The temperatures are trusted,** for the days gone by as well as those to come.
 - **One curve serves all dates,** as does one rig, so fish that get fatter or leaner for their length aren't noticed.
 - **Disease, starving or grading isn't foreseen.** The fish are taken to go on growing as they have.
+- **An earlier grading may go unnoticed.** Only the latest good survey is checked against the line, and a line through just two surveys always meets it.
 
 ### A target weight
 
@@ -89,6 +90,13 @@ Add `--target 5` to that command, and the same report ends with a blank line and
 - **The date** is the first day, from the latest good survey on, whose forecast mean is at least the target, to the nearest gram. It may be before or after `--on`.
 - **If the line is there on that survey's own date,** it says `4 kg already by 2027-02-01`. The line decides this, and not the survey's own mean.
 - **No date is given further ahead than the surveys reach back,** as for any forecast. It then says `6 kg not reached by 2027-03-01, the last date allowed`, and still exits with 0.
+
+## Warnings
+
+A warning changes no figure, and no exit code. They follow the `Uncertainty` line, in this order.
+
+- **`the longest fish hardly ever fit in view, so these figures may be low`.** The longest measured or hand-weighed fish has under a 1% chance of fitting. Film again with the fish further from the cameras, or with wider lenses. A forecast has this warning if any used survey does.
+- **`the latest survey is off the line, so if the pen was graded, drop the surveys before that`.** On the latest good survey's date, the line's mean, to the nearest gram, is outside that survey's printed interval, whose ends count as inside. If the pen was graded, take the rows from before the grading out of the list. A forecast then needs two surveys from after it. If it wasn't, check that survey's footage, or survey again, since chance alone can do this now and then.
 
 ## The input
 
@@ -131,6 +139,7 @@ The proofs cover the rules below, in any run that finishes. **The measurements a
 | Pooling a date's recordings keeps their total number of fish, and no recording's track counts twice. Every survey that's used has met the limits above. | That each date gets its own recordings, and that an exact copy is refused. Any other copy counts twice. |
 | The surveys chosen for a forecast are all the good ones within 90 days of the latest good one, and no old or withheld one. | That the line is fitted to them all, and that a withheld survey shows no weight. |
 | There's no forecast from fewer than two surveys, or further ahead than they reach back. Neither reason is given falsely. | The last date allowed, as that refusal gives it. Whether the line rises, and that surveys which pass get a forecast. |
+| A forecast is marked as off the line exactly when its line, to the nearest gram, is outside the latest used survey's interval on that survey's date. | That the mark is printed as a warning. |
 | A target's date is the first day, from the latest used survey on, on which the forecast's own line reaches the target, to the nearest gram. It's never further ahead than the surveys reach back. "Not reached" means that no day up to that limit reaches it. | That asking for a target changes nothing else in the report. |
 
 Also only tested: that the correction never favors a shorter fish, the warning about the longest fish, and that the order of the rows doesn't matter. The ranges of the options and of the numbers in the files are checked at run time, as they're read.
@@ -142,6 +151,6 @@ test/accuracy.py films simulated pens of known weight with two unlike cameras, i
 
 Its video has a frame for every 12 cm that a fish swims. At 40 cm, the mean reads about 0.7% heavy, and a large survey's interval misses too often (see REVIEWS.md).
 
-test/forecast_model.py checks the forecasts, target dates and refusals for 60 simulated pens against a plain model of the method. It doesn't measure how well the method foresees real growth.
+test/forecast_model.py checks the forecasts, target dates, warnings about the line and refusals for 60 simulated pens against a plain model of the method. It doesn't measure how well the method foresees real growth.
 
 It hasn't been tried on real footage. A million sightings take about 3 seconds and 460 MB.

@@ -138,6 +138,11 @@ pub fn Figure.around(kg: F64, margin: F64) -> Figure? {
   Figure { low: Kilograms.units(low), best: Kilograms.units(best), high: Kilograms.units(high) }
 }
 
+// Whether a weight, to the nearest gram, is in the interval or on either end of it.
+pub fn Figure.covers(self, kg: F64) -> Bool {
+  F64(@low.units) <= (1000.0 * kg).round() <= F64(@high.units)
+}
+
 pub fn Figure.times(self, stock: Stock) -> Figure? {
   high = Kilograms.units(try @high.units.checked_mul(stock))
   Figure { low: @low * stock, best: @best * stock, high }

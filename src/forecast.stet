@@ -24,6 +24,7 @@ pub type Forecast {
   pub readonly counts: List<Int>,
   pub readonly margins: Margins,
   pub readonly is_view_too_small: Bool,
+  pub readonly is_latest_off_line: Bool,
   pub readonly trend: Trend,
 }
   claim @counts.sum() == @stock
@@ -59,10 +60,22 @@ pub fn Forecast.new(
     (if succeeds { ahead <= back }) and (fails Refusal.too_far_ahead(_)) == (ahead > back)
   }
 
+  // The latest survey is off the line just if the line's grams on its date are outside its
+  // interval.
+  claim if succeeds {
+    newest = used[used.size - 1]
+    result.trend.on(newest.date) is some(then) and {
+      grams = (1000.0 * then.mean_kg).round()
+      result.is_latest_off_line
+        == not (F64(newest.found.mean.low.units) <= grams <= F64(newest.found.mean.high.units))
+    }
+  }
+
   [_, .., latest] = used else fail Refusal.too_few_surveys
   trend = Trend(used, sea)
   if date > trend.last_allowed() { fail Refusal.too_far_ahead(trend.last_allowed()) }
   grown = trend.on(date) else fail Refusal.not_rising
+  at_latest = trend.on(latest.date) else fail Refusal.not_rising
 
   // The curve and the calibration are the same in every survey, so their errors don't average away.
   margins = Margins { ..latest.found.margins, sampling: grown.sampling }
@@ -80,6 +93,7 @@ pub fn Forecast.new(
     counts: classes.count_each(pen, boundaries, stock),
     margins,
     is_view_too_small: used.any(one => one.found.is_view_too_small),
+    is_latest_off_line: not latest.found.mean.covers(at_latest.mean_kg),
     trend,
   }
 }

@@ -14,6 +14,11 @@ import ./target { Arrival, Target }
 
 const most_giants_named = 10
 
+const view_too_small = "the longest fish hardly ever fit in view, so these figures may be low"
+
+const off_line =
+  "the latest survey is off the line, so if the pen was graded, drop the surveys before that"
+
 pub fn lengths_csv(survey: Survey) -> Text {
   var sheet = csv.Writer.for_people(',', line_ending: :lf)
   sheet.write_row(["track", "length_cm", "frames"])
@@ -86,7 +91,8 @@ pub fn figures(found: Estimate) -> Text {
       "",
       "{found.uncorrected_mean_kg.to_fixed(3)} kg before correcting for fish that didn't fit",
     )
-    + biomass_lines(found.biomass, found.margins, found.is_view_too_small)
+    + biomass_lines(found.biomass, found.margins)
+    + warning(found.is_view_too_small, view_too_small)
     + "\n"
     + class_table(found)
 }
@@ -94,7 +100,9 @@ pub fn figures(found: Estimate) -> Text {
 pub fn forecast_figures(found: Forecast) -> Text {
   line("Forecast", "{found.date}, from {found.survey_count} surveys")
     + line("Mean weight", mean_weight(found.mean))
-    + biomass_lines(found.biomass, found.margins, found.is_view_too_small)
+    + biomass_lines(found.biomass, found.margins)
+    + warning(found.is_view_too_small, view_too_small)
+    + warning(found.is_latest_off_line, off_line)
     + "\n"
     + forecast_class_table(found)
 }
@@ -109,16 +117,13 @@ pub fn target_line(target: Target, arrival: Arrival) -> Text {
   line("Target", "{target} kg {verdict}")
 }
 
-fn biomass_lines(biomass: Figure, margins: Margins, is_view_too_small: Bool) -> Text {
-  var text = line(
-    "Biomass",
-    with_interval(biomass, weight => weight.to_int(:half_up).with_commas()),
-  ) + line("Uncertainty", sources(margins))
-  if is_view_too_small {
-    text += line("Warning", "the longest fish hardly ever fit in view, so these figures may be low")
-  }
+fn biomass_lines(biomass: Figure, margins: Margins) -> Text {
+  line("Biomass", with_interval(biomass, weight => weight.to_int(:half_up).with_commas()))
+    + line("Uncertainty", sources(margins))
+}
 
-  text
+fn warning(is_due: Bool, message: Str) -> Text {
+  if is_due { line("Warning", message) } else { "" }
 }
 
 fn mean_weight(mean: Figure) -> Text { with_interval(mean, weight => weight.text()) }

@@ -41,10 +41,12 @@ def record(rng, days):
     """Writes a shuffled list of recordings. Returns each date's as one file, with no name twice."""
     rows, joined = [], {}
     growth = rng.uniform(-0.0002, 0.001)
+    graded = 1.08 if rng.random() < 0.3 else 1  # The small fish go just before the last survey.
     for day in days:
         tracks = []
         for part in range(rng.randint(1, 3)):
             size = 1 + growth * (day - days[-1]).days / 2
+            size *= graded if day == days[-1] else 1
             filmed = film(rng, RIG, rng.randint(25, 60), is_video=False, size=size)
             write_sightings(f"{day}-{part}.csv", filmed)
             rows.append(f"{day},{day}-{part}.csv")
@@ -144,13 +146,16 @@ def check_a_pen(rng):
         return refused("doesn't rise")
     assert outcome.returncode == 0 and f"{on}, from {len(used)} surveys" in figures
     check_the_figures(parse(figures), used, root_at, samples)
+    latest = used[-1].report
+    is_off_line = not latest.low <= round(root_at(roots, used[-1].day) ** 3, 3) <= latest.high
+    assert ("off the line" in figures) == is_off_line
     allowed = [used[-1].day + timedelta(n) for n in range((last_allowed - used[-1].day).days + 1)]
     check_the_targets(forecast, outcome, {day: round(root_at(roots, day) ** 3, 3) for day in allowed})
-    return "forecast"
+    return "off the line" if is_off_line else "forecast"
 
 
 if __name__ == "__main__":
     rng = random.Random(int(sys.argv[1]) if sys.argv[1:] else 1)
     endings = Counter(check_a_pen(rng) for _ in range(60))
     print(endings)
-    assert len(endings) == 4
+    assert len(endings) == 5
