@@ -44,6 +44,13 @@ pub type Estimate {
   claim 0 <= @mean.low <= @mean.best <= @mean.high
   claim 0 <= @biomass.low <= @biomass.best <= @biomass.high
 
+  // The pen that's weighed, here or in a forecast, holds no fish that's too small to be a salmon.
+  claim every member in @pen.members { not is_under_half(@pen.curve, member.length_m) }
+
+spec fn is_under_half(curve: Curve, length_m: F64) -> Bool {
+  2.0 * (length_m * 1000.0).round() < (curve.shortest_m * 1000.0).round()
+}
+
 spec fn is_hand_weighed(curve: Curve, length_m: F64) -> Bool {
   (curve.shortest_m * 1000.0).round()
     <= (length_m * 1000.0).round()

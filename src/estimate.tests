@@ -156,3 +156,31 @@ test "an interval covers both its ends, to the nearest gram" {
   expect figure.covers(each(2.8556, 2.856, 3.096, 3.0964))
   expect not figure.covers(each(2.8554, 3.0966, -3.0, 1e300))
 }
+
+// The cube law's shortest fish is 500 mm, so salmon start at 250.
+type SmallMillimeters = Int where 10 <= it <= 249
+type Frames = Int where 1 <= it <= 4
+
+// They dive, and may be followed, so they'd also change the correction for the salmon.
+test "however they swim, fish that are too small leave an estimate as it was" (
+  small: List<(SmallMillimeters, Frames)>,
+  salmon_frames: Frames,
+) {
+  var salmon = shoal(1, 0.25), others = List<Sighting>()
+  for n in 0..20 {
+    for frame in 0..salmon_frames {
+      salmon.push(side_on(0.5 + 0.01 * F64(n), "{n}", frame, 0.03 * F64(frame)))
+    }
+  }
+
+  for at, (mm, frames) in small {
+    for frame in 0..frames {
+      tail = vec3(0.1, 0.1 * F64(frame) - 0.3, 1.0)
+      others.push(sighting_of(tail + vec3(0.0, F64(mm) / 1000.0, 0.0), tail, "small {at}", frame))
+    }
+  }
+
+  standards = Standards { min_fish: 21, max_outside_percent: 100, max_extrapolated_percent: 1 }
+  expect estimate_of(others + salmon, standards) == estimate_of(salmon, standards)
+  expect estimate_of(others + salmon, Standards { ..standards, min_fish: 22 }) fails :too_few_fish
+}
