@@ -18,6 +18,7 @@ None.
 12. A target date is the first day, from the latest good survey on, whose forecast mean reaches the target.
 13. Asking for a target changes none of the report's other figures.
 14. A warning changes no figure, and no exit code.
+15. A fish that's too small never affects a weight or a size class.
 
 ## Other rules
 - A track name is one fish throughout its recording, however long its gaps, and a fish that returns under a new name counts again. Two rows with the same track and frame are refused as bad input.
@@ -29,6 +30,7 @@ None.
 - A condition factor within 1e-14 of a limit counts as on it, so that rounding can't refuse a fish that's exactly there. A length or weight that isn't a number above 0 is refused as such, by its column and line.
 - The curve needs at least three hand-weighed fish, of more than one length, whose weights rise with length. Their range includes both its ends, to the nearest millimeter, rounded as lengths are printed.
 - Giants whose lengths are the same to the millimeter are named in the order of their names' bytes, so `10` comes before `9`, and then in that of their recordings' names. Only the first limit that's broken is given as the reason, so giants aren't named if one of the other three is.
+- Fish that are too small are both among those outside the range and in the total that `--max-outside` is a percentage of. So they can get a survey withheld, and a forecast then goes without it.
 - Fish of one length are spread over the size classes as the hand-weighed fish scatter about the curve. A class includes its lower boundary. Numbers are rounded by largest remainder, and a tie goes to the lighter class.
 - The same input always gives the same estimate, whatever the order of the sightings, or of the rows in a list of surveys.
 - A list of surveys may name a recording in any folder, with `..` or from the root. Its blank rows are skipped, but count in a line's number. A list with no rows prints nothing, and gives no forecast.

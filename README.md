@@ -39,6 +39,7 @@ For that simulated survey, it prints:
 - **No biomass is given** if under 100 fish were measured, if over 10% of them are outside the hand-weighed lengths, or if those would make up over 25% of the biomass. After those three, it's also withheld if giants would make up over 2% of it, once corrected. Only `--max-giants PERCENT` changes that limit.
 - **The mean and the size classes** are withheld with the biomass, since either would give it away.
 - **A giant** is a measured fish that's over a quarter longer than the longest hand-weighed one, both to the nearest millimeter. The summary counts any giants. If they withhold the biomass, the reason names the tracks of the ten longest, so that the crew can look at the footage. A giant is still measured and listed, and within the limit it counts like any other fish. A false fish that's too short to be a giant gets through.
+- **A fish is too small** to be a salmon if it's under half as long as the shortest hand-weighed one, both to the nearest millimeter. With 55.0 cm, 27.4 is and 27.5 isn't. The weights, classes, margins and warnings are as if it hadn't been filmed, and it doesn't count towards `--min-fish`, or in a forecast's list of surveys. It's still measured and listed, and the summary counts any such fish. It's also still outside the range, so many of them can withhold the biomass, until `--max-outside` is raised. **Larger cleaner fish count as salmon.**
 - **It exits** with 0 on success, 1 if the biomass is withheld or there's no forecast, 2 for bad input and 3 if output was lost.
 
 ## Forecasting
@@ -133,7 +134,8 @@ The proofs cover the rules below, in any run that finishes. **The measurements a
 | Every sighting that passes those checks is used, unless it's too much shorter than its track's typical frame. A track with even one that passes gives a fish. | That the typical frame is the median one. |
 | A fish's length comes from all of its used sightings, and no others. It counts as checked for a bend exactly when one of them has a mid-body point. | That the length is their median, and the count of unchecked fish. |
 | No curve is fitted to a fish whose condition factor is outside 0.5 to 2.5. The hand-weighed range runs from the shortest fish in the fit to the longest. | That every plausible fish is in the fit, and when samples are refused. |
-| There's no biomass if too few fish were measured, too many are outside that range, too much of it comes from those, or too much comes from giants. The reason given is the first of these limits that's broken. | Which fish are giants, and the two shares of the biomass. That a survey within the limits gets a biomass. |
+| An estimate's pen is made from all the measured fish that aren't too small, and no others. | That the figures all come from that pen, and the counts of fish that are printed. |
+| There's no biomass if too few such fish were measured, too many of all the fish are outside that range, too much of it comes from those, or too much comes from giants. The reason given is the first of these limits that's broken. | Which fish are giants, and the two shares of the biomass. That a survey within the limits gets a biomass. |
 | The limits, the stock count, the forecast's date and the target are the ones in the options. | The defaults, and that the right rig, temperatures and class boundaries are used. |
 | In an estimate or a forecast, the size classes add up exactly to the stock count, and none is negative. The biomass is exactly the mean times the stock count. The mean, the biomass and any class with an interval lie inside their intervals. | |
 | Pooling a date's recordings keeps their total number of fish, and no recording's track counts twice. Every survey that's used has met the limits above. | That each date gets its own recordings, and that an exact copy is refused. Any other copy counts twice. |

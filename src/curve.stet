@@ -134,6 +134,11 @@ pub fn Curve.is_giant(self, length_m: F64) -> Bool {
   millimeters(length_m) > 1.25 * millimeters(@longest_m)
 }
 
+// Whether a length is under half that of the shortest hand-weighed fish, to the millimeter.
+pub fn Curve.is_too_small(self, length_m: F64) -> Bool {
+  2.0 * millimeters(length_m) < millimeters(@shortest_m)
+}
+
 // The logarithm of the median weight of fish of this length.
 pub fn Curve.log_kg(self, length_m: F64) -> F64 {
   @center_log_kg + @exponent * (length_m.ln() - @center_log_m)

@@ -18,7 +18,7 @@ pub data Standards {
 }
 
 pub type Withheld =
-  | too_few_fish
+  | too_few_fish(left_out: Size)  // It holds the number that were too small to count.
   | too_many_outside
   | too_much_extrapolated(percent: F64)
   | too_much_from_giants(percent: F64, giants: List<Fish>)
@@ -63,6 +63,10 @@ pub fn count_outside(survey: Survey, curve: Curve) -> Int {
   survey.fish.count(fish => not curve.covers(fish.length_m))
 }
 
+pub fn count_too_small(survey: Survey, curve: Curve) -> Size {
+  survey.fish.count(fish => curve.is_too_small(fish.length_m))
+}
+
 // Longest first, and by name if their lengths are the same to the millimeter.
 pub fn giants(survey: Survey, curve: Curve) -> List<Fish> {
   survey.fish
@@ -78,36 +82,43 @@ pub fn Estimate.new(
   boundaries: Boundaries,
   standards: Standards,
 ) -> Estimate {
-  spec has_enough = survey.fish.size >= standards.min_fish
+  spec salmon = survey.fish.filter(fish => not is_under_half(curve, fish.length_m))
+  spec has_enough = salmon.size >= standards.min_fish
   spec is_covered =
     100 * count_outside(survey, curve) <= standards.max_outside_percent * survey.fish.size
   claim if succeeds { has_enough and is_covered and result.stock == stock }
-  claim (fails Withheld.too_few_fish) == not has_enough
+  claim if succeeds { identical(result.pen, Population(rig, salmon, curve)) }
+  claim (fails Withheld.too_few_fish(_)) == not has_enough
   claim (fails Withheld.too_many_outside) == (has_enough and not is_covered)
   claim if has_enough and is_covered {
-    percent = Population(rig, survey.fish, curve).extrapolated_percent()
+    percent = Population(rig, salmon, curve).extrapolated_percent()
     limit = F64(standards.max_extrapolated_percent)
     (if succeeds { percent <= limit })
       and (fails Withheld.too_much_extrapolated(_)) == (percent > limit)
   }
 
   claim if succeeds {
-    Population(rig, survey.fish, curve).giant_percent() <= F64(standards.max_giants_percent)
+    Population(rig, salmon, curve).giant_percent() <= F64(standards.max_giants_percent)
   }
 
   // The giants are blamed just when they're over their limit, and the other three are met.
   claim if has_enough and is_covered {
-    pen = Population(rig, survey.fish, curve)
+    pen = Population(rig, salmon, curve)
     (fails Withheld.too_much_from_giants(_, _))
       == (pen.extrapolated_percent() <= F64(standards.max_extrapolated_percent)
         and pen.giant_percent() > F64(standards.max_giants_percent))
   }
 
-  if survey.fish.size < standards.min_fish { fail Withheld.too_few_fish }
+  counted = survey.fish.filter(fish => not curve.is_too_small(fish.length_m))
+  if counted.size < standards.min_fish {
+    fail Withheld.too_few_fish(survey.fish.size - counted.size)
+  }
+
+  // This is the only limit that the fish which are too small count towards.
   allowed_outside = survey.fish.size * standards.max_outside_percent / 100
   if count_outside(survey, curve) > allowed_outside { fail Withheld.too_many_outside }
 
-  pen = Population(rig, survey.fish, curve)
+  pen = Population(rig, counted, curve)
   extrapolated = pen.extrapolated_percent()
   if extrapolated.is_nan() { fail Withheld.out_of_scale }
   if extrapolated > F64(standards.max_extrapolated_percent) {

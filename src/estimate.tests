@@ -34,9 +34,9 @@ test "the mean, the biomass and the classes all make up for the large fish that 
 }
 
 test "too few fish give no biomass, however many frames they're in" {
-  expect estimate_of(shoal(each(0, 1, 99), 0.6)) fails :too_few_fish
-  expect estimate_of(List.filled_by(500, frame => side_on(0.6, "a", frame))) fails :too_few_fish
-  expect estimate_of(shoal(99, 0.6) + [side_on(0.6, "cut off", x: 0.5)]) fails :too_few_fish
+  expect estimate_of(shoal(each(0, 1, 99), 0.6)) fails :too_few_fish(0)
+  expect estimate_of(List.filled_by(500, frame => side_on(0.6, "a", frame))) fails :too_few_fish(0)
+  expect estimate_of(shoal(99, 0.6) + [side_on(0.6, "cut off", x: 0.5)]) fails :too_few_fish(0)
 }
 
 test "a tenth of the fish may be outside the hand-weighed range, counting both ends" {
@@ -182,5 +182,19 @@ test "however they swim, fish that are too small leave an estimate as it was" (
 
   standards = Standards { min_fish: 21, max_outside_percent: 100, max_extrapolated_percent: 1 }
   expect estimate_of(others + salmon, standards) == estimate_of(salmon, standards)
-  expect estimate_of(others + salmon, Standards { ..standards, min_fish: 22 }) fails :too_few_fish
+  expect estimate_of(others + salmon, Standards { ..standards, min_fish: 22 }) fails :too_few_fish(
+    left_out
+  ) and left_out == small.size
+}
+
+test "fish that are too small still count as outside the range, among all that were measured" {
+  expect estimate_of(shoal(108, 0.6) + shoal(12, 0.2)) succeeds
+  expect estimate_of(shoal(107, 0.6) + shoal(12, 0.2)) fails :too_many_outside
+}
+
+test "a fish is too small by whole millimeters, its own and the shortest hand-weighed one's" {
+  (shortest_m, too_small_m, salmon_m) =
+    each((0.55, 0.2744, 0.2746), (0.5504, 0.2744, 0.2746), (0.5506, 0.2754, 0.2756))
+  curve = Curve { ..cube_law, shortest_m }
+  expect curve.is_too_small(too_small_m) and not curve.is_too_small(salmon_m)
 }

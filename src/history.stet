@@ -14,6 +14,7 @@ pub type Recordings = Map<Date, Map<Text, Survey>>
 // A withheld survey keeps no weight, so none can be shown or used.
 pub type Outcome = good(Estimate) | withheld(Withheld)
 
+// `fish_count` leaves out the fish that are too small to be salmon.
 pub data DatedSurvey { date: Date, fish_count: Size, outcome: Outcome }
 pub data GoodSurvey { date: Date, found: Estimate }
 
@@ -40,7 +41,8 @@ pub fn History.new(
       Outcome.withheld(reason)
     }
 
-    surveys.push(DatedSurvey { date, fish_count: pooled.fish.size, outcome })
+    fish_count = pooled.fish.size - estimate.count_too_small(pooled, curve)
+    surveys.push(DatedSurvey { date, fish_count, outcome })
   }
 
   History { surveys: surveys.sorted_by(one => one.date) }

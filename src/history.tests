@@ -11,7 +11,7 @@ test "one date's recordings are pooled before any limit is applied" {
   ])
   expect history.surveys.map(one => "{one.date} {one.fish_count}")
     == ["2027-01-04 5", "2027-01-05 5", "2027-02-01 10"]
-  expect history.surveys[0].outcome is :withheld(:too_few_fish)
+  expect history.surveys[0].outcome is :withheld(:too_few_fish(0))
   expect history.used() is [only] and only.found.uncorrected_mean_kg.is_near(2.795, 1e-9)
 }
 

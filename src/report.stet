@@ -4,7 +4,7 @@ import printf
 import unicode
 import ./classes { Kilograms, Stock, short_text }
 import ./curve { Curve, millimeters }
-import ./estimate { Estimate, Figure, Standards, Withheld }
+import ./estimate { Estimate, Figure, MinFish, Standards, Withheld }
 import ./forecast { Forecast, Refusal }
 import ./history { History }
 import ./measure { Rejection }
@@ -63,6 +63,11 @@ pub fn curve_summary(survey: Survey, curve: Curve) -> Text {
   giants = estimate.giants(survey, curve).size
   if giants > 0 {
     text += line("", "giants among them: {giants.with_commas()}")
+  }
+
+  too_small = estimate.count_too_small(survey, curve)
+  if too_small > 0 {
+    text += line("", "too small to be salmon, and left out: {too_small.with_commas()}")
   }
 
   text + line("Weight curve", "{formula}, with {percent(curve.scatter)} scatter")
@@ -180,7 +185,7 @@ fn class_name(lower: Kilograms?, upper: Kilograms?) -> Text {
 
 pub fn why_withheld(reason: Withheld, standards: Standards) -> Text {
   match reason {
-    :too_few_fish => "fewer than {standards.min_fish} fish were measured (--min-fish)"
+    :too_few_fish(left_out) => too_few_fish(standards.min_fish, left_out)
     :too_many_outside => "over {standards.max_outside_percent}% of the fish are outside the hand-weighed range (--max-outside)"
     :too_much_extrapolated(share) =>
       "{rounded_up(share)}% of it would come from fish outside the hand-weighed range, "
@@ -201,6 +206,12 @@ pub fn why_no_forecast(refusal: Refusal) -> Text {
     :out_of_scale =>
       "the figures can't be real, so check the samples, the temperatures and the stock count"
   }
+}
+
+fn too_few_fish(min_fish: MinFish, left_out: Size) -> Text {
+  reason = "fewer than {min_fish} fish were measured (--min-fish)"
+  if left_out == 0 { return reason }
+  "{reason}, after leaving out {left_out.with_commas()} as too small to be salmon"
 }
 
 fn giant_tracks(giants: [Fish]) -> Text {
