@@ -659,6 +659,31 @@ test "a copied recording is refused, whatever its name and date" with scenarios 
   })
 }
 
+test "a copy is refused though it was saved another way" with scenarios {
+  rows = january.lines()[1..12]
+  saved = List.filled_by(11, at => "{at + 1},{rows[10 - at].replace(",600", ",600.0")}\r\n")
+  with_surveys("2027-01-04,jan 2027-02-01,feb 2027-01-04,saved", () => {
+    write_file("jan", "{roomy_header}\n{rows.join("\n")}\n")
+    write_file("saved", "row,{roomy_header}\r\n{saved.join("")}")
+    outcome = forecast_on("2027-03-01")
+    expect (outcome.exit_code, outcome.stdout) == (2, "")
+    expect outcome.stderr.contains("line 4: saved has the same")
+  })
+}
+
+test "a recording with no sightings is never a copy" with scenarios {
+  second = each("murky1", "murky2")
+  with_surveys("2027-01-04,jan 2027-01-11,murky1 2027-01-18,{second} 2027-02-01,feb", () => {
+    for name in ["murky1", "murky2"] { write_file(name, "{roomy_header}\n") }
+    outcome = forecast_on("2027-03-01")
+    expect outcome.exit_code == 0
+    expect outcome.stdout.contains(
+      "01-11: 0 fish, withheld\n               2027-01-18: 0 fish, withheld\n"
+    )
+    expect outcome.stdout.contains("Mean weight    4.576 kg (95% interval 3.975 to 5.267)")
+  })
+}
+
 test "an impossible date is refused, with its line" with scenarios {
   with_surveys("2027-01-04,jan 2027-02-29,feb", () => {
     expect forecast_on("2027-03-15")
