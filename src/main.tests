@@ -1,4 +1,5 @@
 // These tests run the real main on a simulated machine.
+import random
 import server/scenarios { CommandResult, run_command, write_file }
 import ./fixtures { plain_rig_json }
 
@@ -681,6 +682,70 @@ test "a recording with no sightings is never a copy" with scenarios {
       "01-11: 0 fish, withheld\n               2027-01-18: 0 fish, withheld\n"
     )
     expect outcome.stdout.contains("Mean weight    4.576 kg (95% interval 3.975 to 5.267)")
+  })
+}
+
+type Digit = Int where 0 <= it <= 9
+
+// A track, a frame and twelve marks. With so few values, rows are often much alike.
+data DrawnRow { track: Digit, frame: Digit, marks: [Digit?; 12] }
+
+// Writes the rows with their order, their columns' order and their spelling all left to chance.
+fn saved_any_way(rows: [DrawnRow], edit rng: random.Rng) -> Text {
+  var table: List<List<Text>> = rows.map(row => {
+    marks = row.marks.map(mark => {
+      n = mark else return ""
+      spellings: List<Text> = [
+        "{n}",
+        "{n}.00",
+        " {n} ",
+        "\"{n}\"",
+        "{n}0e-1",
+        if n == 0 { "-0.0" } else { "+{n}" },
+      ]
+      spellings[rng.below(6)]
+    })
+
+    ["f{row.track}", row.frame.zero_pad(rng.below(3))] + marks + ["{rng.below(99)}"]
+  })
+
+  rng.shuffle(edit table)
+  table.insert(0, "{roomy_header},note".split(',').map(name => "{name}"))
+  var columns = List.filled_by(14 + rng.below(2), at => at)
+  rng.shuffle(edit columns)
+  line_end = ["\n", "\r\n"][rng.below(2)]
+  table.map(cells => columns.map(at => cells[at][..]).join(",")).join(line_end)
+    + line_end.repeat(rng.below(3))
+}
+
+// The two recordings share their rows, except that one cell of the second may be changed.
+test "a recording is refused just if an earlier one has its rows, however each was saved" (
+  drawn: List<DrawnRow>,
+  is_changed: Bool,
+  seed: u32,
+) with scenarios {
+  first = Map.of(drawn, row => ((row.track, row.frame), row)).values()
+  var second = copy first, rng = random.new(seed)
+  if is_changed and not second.is_empty() {
+    edit row = second[rng.below(second.size)]
+    at = rng.below(12)
+    match rng.below(3) {
+      0 => row.track = (row.track + 1) % 10
+      1 => row.frame = (row.frame + 1) % 10
+      else => row.marks[at] = if row.marks[at] == 0 { none } else { 0 }
+    }
+  }
+
+  second = Map.of(second, row => ((row.track, row.frame), row)).values()
+  with_surveys("2027-01-04,first 2027-01-{["04", "11"][rng.below(2)]},second", () => {
+    write_file("first", saved_any_way(first, edit rng))
+    write_file("second", saved_any_way(second, edit rng))
+    outcome = forecast_on("2027-03-01")
+    if first == second and not first.is_empty() {
+      expect outcome.exit_code == 2 and outcome.stderr.contains("line 3: second has the same")
+    } else {
+      expect outcome.exit_code == 1
+    }
   })
 }
 
