@@ -19,6 +19,7 @@ None.
 13. Asking for a target changes none of the report's other figures.
 14. A warning changes no figure, and no exit code.
 15. A fish that's too small never affects a weight or a size class.
+16. No forecast counts one recording twice, however it was saved.
 
 ## Other rules
 - A track name is one fish throughout its recording, however long its gaps, and a fish that returns under a new name counts again. Two rows with the same track and frame are refused as bad input.
@@ -34,6 +35,7 @@ None.
 - Fish of one length are spread over the size classes as the hand-weighed fish scatter about the curve. A class includes its lower boundary. Numbers are rounded by largest remainder, and a tie goes to the lighter class.
 - The same input always gives the same estimate, whatever the order of the sightings, or of the rows in a list of surveys.
 - A list of surveys may name a recording in any folder, with `..` or from the root. Its blank rows are skipped, but count in a line's number. A list with no rows prints nothing, and gives no forecast.
+- In looking for a copy, a track's name is text, so `007` and `7` are different tracks. A mark counts even if only one camera saw its point, and mid-body columns that are left out are the same as empty ones.
 - A fault in the list's rows is reported before a forecast date that's too early. A withheld survey's date counts as listed.
 - A fitted line that gains no more than 1e-12 of its height across the used surveys doesn't rise, so that rounding can't give a level one a forecast.
 - After the three refusals, there's also no forecast, with exit 1, if its figures are too large to hold, or the latest good survey's mean is 0.000 kg, which can't be scaled.

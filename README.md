@@ -107,7 +107,7 @@ example/ has one of each file.
 
 **Samples** is a CSV file of hand-weighed fish, with `length_cm` and `weight_kg`. Measure them between the same points that the cameras mark, and include the pen's smallest and largest. Each one's condition factor, 100,000 × kg / cm³, has to be from 0.5 to 2.5, both included. Otherwise the file is bad input, and the message gives the first such line. No row is dropped, and no option lifts this limit. A slip that leaves a plausible fish, such as 6.32 for 3.62 kg, still gets through.
 
-**Surveys** is a CSV file with a row for each recording, in any order. `date` is YYYY-MM-DD, and `sightings` names a sightings file, relative to this file's folder. It's bad input if a row has an impossible date, a missing or bad recording, or a recording with the same bytes as an earlier row's, and the message gives the first such line. Footage that's in two recordings which differ in any byte still counts twice. `--on` can't be before the latest date listed.
+**Surveys** is a CSV file with a row for each recording, in any order. `date` is YYYY-MM-DD, and `sightings` names a sightings file, relative to this file's folder. It's bad input if a row has an impossible date, a missing or bad recording, or a copy, and the message gives the first such line. A recording is a copy if it has the same tracks, frames and marks as an earlier row's, whatever its row order, line ends, spelling of numbers or other columns. One with no sightings is never a copy. **A partial copy, or one with renamed tracks, counts twice.** `--on` can't be before the latest date listed.
 
 **The rig** is a JSON file with a calibration made under water, in OpenCV's conventions.
 
@@ -138,7 +138,7 @@ The proofs cover the rules below, in any run that finishes. **The measurements a
 | There's no biomass if too few such fish were measured, too many of all the fish are outside that range, too much of it comes from those, or too much comes from giants. The reason given is the first of these limits that's broken. | Which fish are giants, and the two shares of the biomass. That a survey within the limits gets a biomass. |
 | The limits, the stock count, the forecast's date and the target are the ones in the options. | The defaults, and that the right rig, temperatures and class boundaries are used. |
 | In an estimate or a forecast, the size classes add up exactly to the stock count, and none is negative. The biomass is exactly the mean times the stock count. The mean, the biomass and any class with an interval lie inside their intervals. | |
-| Pooling a date's recordings keeps their total number of fish, and no recording's track counts twice. Every survey that's used has met the limits above. | That each date gets its own recordings, and that an exact copy is refused. Any other copy counts twice. |
+| Pooling a date's recordings keeps their total number of fish, and no recording's track counts twice. Every survey that's used has met the limits above. | That each date gets its own recordings, and that a copy is refused. |
 | The surveys chosen for a forecast are all the good ones within 90 days of the latest good one, and no old or withheld one. | That the line is fitted to them all, and that a withheld survey shows no weight. |
 | There's no forecast from fewer than two surveys, or further ahead than they reach back. Neither reason is given falsely. | The last date allowed, as that refusal gives it. Whether the line rises, and that surveys which pass get a forecast. |
 | A forecast is marked as off the line exactly when its line, to the nearest gram, is outside the latest used survey's interval on that survey's date. | That the mark is printed as a warning. |

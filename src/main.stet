@@ -2,7 +2,6 @@
 import cli
 import io
 import settings
-import sha256
 import system
 import time { Date }
 import ./classes { Boundaries, Stock }
@@ -15,7 +14,7 @@ import ./measure { Degrees, Percent, Tolerances }
 import ./report
 import ./rig { Positive, Rig }
 import ./sea { Sea }
-import ./sightings { Sighting }
+import ./sightings { Digest, Sighting }
 import ./survey { Survey }
 import ./target { Target }
 
@@ -200,20 +199,24 @@ fn read_listing() -> (Listing, List<Path?>) {
 // Only one recording's sightings are in memory at a time.
 fn Options.load_recordings(self, cameras: Rig, file: cli.File) -> Recordings {
   (listed, paths) = read_listing()
-  var recordings = Recordings(), names_by_digest = Map<[u8; 32], Text>()
+  var recordings = Recordings(), names_by_digest = Map<Digest, Text>()
   for at, entry in listed.entries {
     place = "{file.text()}: line {entry.line}"
     path = paths[at] else fail Failure.bad_input("{place}: that isn't a file's name")
     text = io.read_text(path) catch e { fail Failure.bad_input("{place}: {e.unquoted()}") }
-    if names_by_digest.put(sha256.sha256(text), entry.name) is some(earlier) {
+    seen = sightings.parse_recording(text) catch e {
+      fail Failure.bad_input("{place}: {entry.name}: {e}")
+    }
+
+    if not seen.sightings.is_empty()
+        and names_by_digest.put(seen.digest, entry.name) is some(earlier) {
       fail Failure.bad_input(
-        "{place}: {entry.name} has the same bytes as an earlier row's {earlier}, "
+        "{place}: {entry.name} has the same sightings as an earlier row's {earlier}, "
           + "so its fish would count twice"
       )
     }
 
-    seen = sightings.parse(text) catch e { fail Failure.bad_input("{place}: {entry.name}: {e}") }
-    recordings.get_or_insert(entry.date, Map()).put(entry.name, @survey(cameras, seen))
+    recordings.get_or_insert(entry.date, Map()).put(entry.name, @survey(cameras, seen.sightings))
   }
 
   if listed.fault is some(fault) { fail Failure.bad_input("{file.text()}: {fault}") }

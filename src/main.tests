@@ -635,6 +635,10 @@ test "one good survey gives no forecast" with scenarios {
   })
 }
 
+// Other fish, which are just as long as January's.
+const january_again =
+  "{roomy_header}\n{january.lines()[1..].reversed().map(row => "g{row[1..]}").join("\n")}\n"
+
 test "equal means give no forecast" with scenarios {
   expected = """
     Surveys        2027-01-04: 22 fish, 3.341 kg (95% interval 3.065 to 3.641)
@@ -642,7 +646,7 @@ test "equal means give no forecast" with scenarios {
 
     """
   with_surveys("2027-01-04,jan 2027-02-01,feb", () => {
-    write_file("feb", "{roomy_header}\n{january.lines()[1..].reversed().join("\n")}\n")
+    write_file("feb", january_again)
     expect forecast_on("2027-02-15", seasonal) == CommandResult {
       exit_code: 1,
       stdout: expected,
@@ -653,7 +657,7 @@ test "equal means give no forecast" with scenarios {
 
 test "a copied recording is refused, whatever its name and date" with scenarios {
   (date, name) = (each("2027-02-01", "2026-01-01"), each("copy", "feb", "./feb"))
-  why = "{name} has the same bytes as an earlier row's feb, so its fish would count twice"
+  why = "{name} has the same sightings as an earlier row's feb, so its fish would count twice"
   with_surveys("2027-01-04,jan 2027-02-01,feb {date},{name}", () => {
     write_file("copy", february)
     expect forecast_on("2027-02-15") == refusal("surveys: line 4: {why}")
@@ -669,6 +673,15 @@ test "a copy is refused though it was saved another way" with scenarios {
     outcome = forecast_on("2027-03-01")
     expect (outcome.exit_code, outcome.stdout) == (2, "")
     expect outcome.stderr.contains("line 4: saved has the same")
+  })
+}
+
+test "a copy with its rows reversed is refused, with or without a target" with scenarios {
+  why = "feb has the same sightings as an earlier row's jan, so its fish would count twice"
+  with_surveys("2027-01-04,jan 2027-02-01,feb", () => {
+    write_file("feb", "{roomy_header}\n{january.lines()[1..].reversed().join("\n")}\n")
+    expect forecast_on("2027-02-15", each(seasonal, "{seasonal} --target 3"))
+      == refusal("surveys: line 3: {why}")
   })
 }
 
@@ -914,7 +927,7 @@ test "a target's days are counted from the latest good survey, not a withheld on
 test "with no forecast there's no target line, even for a weight that's reached" with scenarios {
   (latest, date) = each(("short", "2027-02-15"), ("feb", "2027-03-02"), ("level", "2027-02-15"))
   with_surveys("2027-01-04,jan 2027-02-01,{latest}", () => {
-    write_file("level", "{roomy_header}\n{january.lines()[1..].reversed().join("\n")}\n")
+    write_file("level", january_again)
     without = forecast_on(date, seasonal)
     expect without.exit_code == 1
     expect forecast_on(date, "{seasonal} --target 3") == without

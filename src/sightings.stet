@@ -1,10 +1,15 @@
 // Reads the tracker's CSV file, which has a row for each fish in each frame.
 import csv
+import sha256
 import vectors { vec2 }
 import ./rig { Finite, PixelPair }
 
 // A point is none unless both cameras saw it. `mid` is on the spine, about halfway along.
 pub data Sighting { track: Text, frame: Int, nose: PixelPair?, tail: PixelPair?, mid: PixelPair? }
+
+// Two recordings have the same digest just if they have the same tracks, frames and marks.
+pub data Recording { sightings: List<Sighting>, digest: Digest }
+pub type Digest = [u8; 32]
 
 // One fish can't be in two places in a frame. Most likely two recordings were joined, and their
 // track names would merge different fish.
@@ -53,7 +58,47 @@ fn Row.sighting(self) -> Sighting {
   }
 }
 
+// This goes by the cells and not the sighting, which drops a point that only one camera saw.
+fn Row.digest(self) -> Digest {
+  var hash = sha256.Sha256()
+  for mark in [
+    @left_nose_x,
+    @left_nose_y,
+    @right_nose_x,
+    @right_nose_y,
+    @left_tail_x,
+    @left_tail_y,
+    @right_tail_x,
+    @right_tail_y,
+    @left_mid_x,
+    @left_mid_y,
+    @right_mid_x,
+    @right_mid_y,
+  ] {
+    // No mark is infinite, and adding 0 turns -0 into 0.
+    hash.add(((mark else F64.infinity()) + 0.0).bits().le_bytes())
+  }
+
+  hash.add(u64.wrap(@frame).le_bytes())
+  hash.digest_with(@track)
+}
+
 pub fn parse(text: Str) -> List<Sighting> {
+  parse_with(text, _ => {})
+}
+
+// The rows' digests are joined by XOR, so that their order can't matter. None can cancel another,
+// since no two rows have the same track and frame.
+pub fn parse_recording(text: Str) -> Recording {
+  var digest: Digest = [0; 32]
+  sightings = parse_with(text, row => {
+    for at, byte in row.digest() { digest[at] ^= byte }
+  })
+
+  Recording { sightings, digest }
+}
+
+fn parse_with(text: Str, on_row: fn(Row)) -> List<Sighting> {
   var reader = csv.named_reader(text, ',')
 
   // The mid-body columns go together, so that a misspelled one can't turn off the check for bends.
@@ -66,7 +111,9 @@ pub fn parse(text: Str) -> List<Sighting> {
   var sightings = List<Sighting>(), lines = Map<(Text, Int), Int>()
   while reader.next() {
     if reader.row.all(cell => cell.is_blank()) { continue }
-    sighting = reader.decode<Row>(options).sighting()
+    row = reader.decode<Row>(options)
+    on_row(row)
+    sighting = row.sighting()
     first_line = lines.get_or_insert((sighting.track, sighting.frame), reader.line)
     if first_line != reader.line { fail RepeatedFrame { line: reader.line, first_line } }
     sightings.push(sighting)

@@ -42,3 +42,8 @@ test "a file with no rows still needs its header" {
   expect parse(header) == []
   expect parse(each("", "length_cm,weight_kg\n")) fails csv.RecordError { .. }
 }
+
+test "mid-body columns that are left out hold the same marks as empty ones" {
+  expect parse_recording("{header}\na,1,1,2,3,4,5,6,7,8").digest
+    == parse_recording("{header_with_mid}\na,1,1,2,3,4,5,6,7,8,,,,").digest
+}
