@@ -5,6 +5,7 @@ large fish go missing just as they do at sea. Run it to write the example's reco
 """
 import json
 import random
+from collections import namedtuple
 from math import cos, exp, log, radians, sin
 from statistics import NormalDist
 
@@ -25,8 +26,12 @@ COLUMNS = [f"{side}_{part}_{axis}"
            for part in ("nose", "tail", "mid") for side in ("left", "right") for axis in "xy"]
 
 
-def draw_length(rng):
-    return exp(rng.gauss(LOG_LENGTH.mean, LOG_LENGTH.stdev))
+# `step_m` is how far a fish swims between frames of video, and `spread` is that of the log lengths.
+Scene = namedtuple("Scene", "step_m spread", defaults=[0.12, LOG_LENGTH.stdev])
+
+
+def draw_length(rng, spread=LOG_LENGTH.stdev):
+    return exp(rng.gauss(LOG_LENGTH.mean, spread))
 
 
 def moved(point, direction, distance):
@@ -57,15 +62,15 @@ def marks(rng, rig, points):
     return [value + rng.gauss(0, 0.7) for value in seen]
 
 
-def film_one_fish(rng, rig, is_video, size):
+def film_one_fish(rng, rig, is_video, size, scene):
     """Yields the marks in each frame that the fish is in. In video, it swims right past."""
-    length = size * draw_length(rng)
+    length = size * draw_length(rng, scene.spread)
     yaw, pitch = radians(rng.gauss(0, 20)), radians(rng.gauss(0, 8))
     ahead = (cos(yaw) * cos(pitch), sin(pitch), sin(yaw) * cos(pitch))
     aside = (-sin(yaw), 0, cos(yaw))
     below = (-cos(yaw) * sin(pitch), cos(pitch), -sin(yaw) * sin(pitch))
     path = moved(moved(CENTER, aside, rng.uniform(-REACH, REACH)), below, rng.uniform(-REACH, REACH))
-    step = 0.12 if is_video else 2 * REACH
+    step = scene.step_m if is_video else 2 * REACH
     along = -REACH + rng.uniform(0, step)
     while along < REACH:
         middle = moved(path, ahead, along)
@@ -78,14 +83,14 @@ def film_one_fish(rng, rig, is_video, size):
         along += step
 
 
-def film(rng, rig, count, is_video, size=1):
+def film(rng, rig, count, is_video, size=1, scene=Scene()):
     """Returns the tracks of `count` fish that were seen, with a line of pixels for each frame.
 
     `size` multiplies every length, for the same pen at an earlier or a later date.
     """
     tracks = []
     while len(tracks) < count:
-        if frames := list(film_one_fish(rng, rig, is_video, size)):
+        if frames := list(film_one_fish(rng, rig, is_video, size, scene)):
             tracks.append([",".join(f"{value:.1f}" for value in seen) for seen in frames])
     return tracks
 
@@ -98,6 +103,16 @@ def weigh(rng, count):
         weight = KG_AT_ONE_METER * length**EXPONENT * exp(rng.gauss(0, SCATTER))
         samples.append(f"{length * 100:.1f},{weight:.2f}")
     return samples
+
+
+def exact_samples():
+    """Hand-weighed fish that give the true curve, with no scatter, for any length that's filmed."""
+    return [f"{cm},{KG_AT_ONE_METER * (cm / 100) ** EXPONENT}" for cm in (40, 70, 120)]
+
+
+def exact_mean_kg(spread):
+    """The pen's mean by that curve."""
+    return KG_AT_ONE_METER * exp(EXPONENT * LOG_LENGTH.mean + (EXPONENT * spread) ** 2 / 2)
 
 
 def write_survey(rig, samples, tracks):
