@@ -1,6 +1,7 @@
 import vectors { vec3 }
-import ./fixtures { cube_law, plain_rig, side_on, unlike_rigs }
+import ./fixtures { cube_law, is_in_both_frames, plain_rig, side_on, sighting_of, unlike_rigs }
 import ./measure { Tolerances }
+import ./sightings { Sighting }
 import ./survey { Survey }
 
 fn small_and_large(cameras: Rig = plain_rig) -> Population {
@@ -142,4 +143,38 @@ test "a measured fish that hardly ever fits shows that the view is too small" {
   length_cm: Centimeters = each(120, 155)
   pen = Population(plain_rig, shoal_of([Swimmer { ..usual, length_cm }, usual]), cube_law)
   expect pen.is_view_too_small == (length_cm == 155)
+}
+
+type StepCentimeters = Int where 5 <= it <= 100
+type FramesTaken = Int where 1 <= it <= 20
+
+// Takes some frames of fish that are spread evenly through the water, and all swim the same way.
+// Steps of irrational size keep them from lining up with the view's walls.
+fn filmed(length_m: F64, step_m: F64, frames: Int) -> List<Sighting> {
+  (half, swum_m) = (vec3(length_m / 2.0, 0.0, 0.0), step_m * F64(frames - 1))
+  var seen = List<Sighting>()
+  for n in 0..50_000 {
+    parts = [0.8191725134, 0.6710436067, 0.5497004779].map(step => F64(n) * step % 1.0)
+    start = vec3(0.7 - (1.2 + swum_m) * parts[0], 1.2 * parts[1] - 0.6, parts[2] + 0.5)
+    for frame in 0..frames {
+      middle = start + vec3(step_m * F64(frame), 0.0, 0.0)
+      if [middle + half, middle - half].all(end => is_in_both_frames(end, plain_rig)) {
+        seen.push(sighting_of(middle + half, middle - half, "{length_m} {n}", frame))
+      }
+    }
+  }
+
+  seen
+}
+
+// One frame is a still, a few are a burst, and in many the fish swim right past.
+test "a pen's mean is found, however fast the frames come and however many are taken" (
+  step_cm: StepCentimeters,
+  frames: FramesTaken,
+) {
+  lengths_m = [0.55, 0.68, 0.81]
+  seen = lengths_m.flat_map(length_m => filmed(length_m, F64(step_cm) / 100.0, frames))
+  pen = Population(plain_rig, Survey(plain_rig, seen, Tolerances {}).fish, cube_law)
+  true_kg = math.sum_of(lengths_m, length_m => 10.0 * length_m.powi(3)) / 3.0
+  expect (pen.mean_kg() / true_kg).is_near(1.0, 0.005)
 }
