@@ -26,7 +26,7 @@ None.
 - A fish's length is the median of its usable frames, each measured straight from nose to tail. The angle is taken against the left camera's image plane, so a fish may climb or dive at any slope. A mid-body point is only judged by its distance from the line through those two, so it needn't be near halfway.
 - Unknown columns are ignored, so a file whose four `mid` columns all have other names is read as having no mid-body points.
 - A mark isn't used where the calibration folds the picture back, or squeezes it to under 15%, as it may in a wide lens's corners. The report counts it under "the cameras disagree".
-- The crew doesn't say how it filmed, and one row for each fish is taken as stills. In stills, a fish counts in inverse proportion to the volume in which it fits. The further the survey's fish were followed across the view, the milder the correction, since a passing fish has many chances to fit.
+- The crew doesn't say how it filmed, and one row for each fish is taken as stills. In stills, a fish counts in inverse proportion to the volume in which it fits. The further the survey's fish were followed across the view, the milder the correction, since a passing fish has many chances to fit. That's judged against how far a passing fish could be followed at the survey's own frame rate, which is taken to be steady.
 - A chance of fitting under 1% is taken as 1%. The report warns if that applies to the longest measured or hand-weighed fish.
 - A condition factor within 1e-14 of a limit counts as on it, so that rounding can't refuse a fish that's exactly there. A length or weight that isn't a number above 0 is refused as such, by its column and line.
 - The curve needs at least three hand-weighed fish, of more than one length, whose weights rise with length. Their range includes both its ends, to the nearest millimeter, rounded as lengths are printed.

@@ -20,17 +20,17 @@ For that simulated survey, it prints:
                    measured fish outside that range: 1
     Weight curve   kg = 12.358 * meters^3.089, with 7.1% scatter
 
-    Mean weight    4.240 kg (95% interval 3.997 to 4.497)
+    Mean weight    4.239 kg (95% interval 3.996 to 4.497)
                    4.129 kg before correcting for fish that didn't fit
-    Biomass        508,800 kg (95% interval 479,640 to 539,640)
+    Biomass        508,680 kg (95% interval 479,520 to 539,640)
     Uncertainty    sampling 5.5%, curve 2.1%, calibration not included
 
     Size class     Share     Fish      95% interval
-    under 3 kg     13.7%   16,424  10,033 to 25,339
-    3 to 4 kg      31.9%   38,328  28,768 to 49,149
-    4 to 5 kg      32.8%   39,374  29,840 to 50,122
-    5 to 6 kg      16.2%   19,498  12,306 to 28,991
-    6 kg and over   5.3%    6,376   2,596 to 13,201
+    under 3 kg     13.7%   16,434  10,041 to 25,351
+    3 to 4 kg      31.9%   38,336  28,775 to 49,157
+    4 to 5 kg      32.8%   39,369  29,836 to 50,116
+    5 to 6 kg      16.2%   19,491  12,301 to 28,982
+    6 kg and over   5.3%    6,370   2,593 to 13,193
     Stock                 120,000
 
 `../tmp/main lengths sightings.csv --rig rig.json` lists each fish's length as CSV. `../tmp/main estimate --help` lists the options, which can change the limits for rejecting a sighting and for withholding the biomass.
@@ -51,19 +51,19 @@ It takes every option of `estimate`, and `--stock` is the count expected on that
 
     Surveys        2027-01-04: 125 fish, 3.397 kg (95% interval 3.220 to 3.584)
                    2027-01-18: 16 fish, withheld
-                   2027-02-01: 124 fish, 4.240 kg (95% interval 3.997 to 4.497)
+                   2027-02-01: 124 fish, 4.239 kg (95% interval 3.996 to 4.497)
 
     Forecast       2027-02-22, from 2 surveys
-    Mean weight    4.832 kg (95% interval 4.404 to 5.301)
-    Biomass        570,176 kg (95% interval 519,672 to 625,518)
+    Mean weight    4.830 kg (95% interval 4.403 to 5.299)
+    Biomass        569,940 kg (95% interval 519,554 to 625,282)
     Uncertainty    sampling 9.0%, curve 2.1%, calibration not included
 
     Size class     Share     Fish
-    under 3 kg      5.3%    6,313
-    3 to 4 kg      21.2%   25,051
-    4 to 5 kg      32.8%   38,707
-    5 to 6 kg      25.9%   30,566
-    6 kg and over  14.7%   17,363
+    under 3 kg      5.4%    6,327
+    3 to 4 kg      21.2%   25,074
+    4 to 5 kg      32.8%   38,717
+    5 to 6 kg      25.9%   30,554
+    6 kg and over  14.7%   17,328
     Stock                 118,000
 
 - **Recordings with one date are pooled** into one survey, before any limit is applied. A track name means one fish only within its own recording. Each survey is then estimated as `estimate` would.
@@ -151,7 +151,7 @@ test/accuracy.py films simulated pens of known weight with two unlike cameras, i
 - The mean's interval held the truth 94% to 95% of the time.
 - A class's interval held it at least 95% of the time, and mostly 97% to 99%. Those intervals are cautious: for a well-filled class, about 1.3 times as wide as they need to be.
 
-Its video has a frame for every 12 cm that a fish swims. At 40 cm, the mean reads about 0.7% heavy, and a large survey's interval misses too often (see REVIEWS.md).
+Its video has a frame for every 12 cm that a fish swims. slow/frame_rates.py, which the gate doesn't run, tries steady rates from 12 to 80 cm a frame, with lengths spread by 9% and by 13%. It checks that the mean, averaged over large surveys, is within 0.5% of the truth.
 
 test/forecast_model.py checks the forecasts, target dates, warnings about the line and refusals for 60 simulated pens against a plain model of the method. It doesn't measure how well the method foresees real growth.
 

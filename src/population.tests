@@ -77,7 +77,7 @@ fn shoal_of(swimmers: [Swimmer]) -> List<Fish> {
       length_m: F64(one.length_cm) / 100.0,
       frames: one.frames,
       heading: vec3(0.96 * slope.cos(), 0.96 * slope.sin(), 0.28),
-      travel_m: if one.frames > 1 { F64(one.frames * one.step_cm) / 100.0 } else { 0.0 },
+      travel_m: F64((one.frames - 1) * one.step_cm) / 100.0,
       is_bend_checked: true,
     }
   })
@@ -112,7 +112,7 @@ test "in video, the shares rise with every millimeter, however long each fish wa
     length_m: F64(200 + n) / 1000.0,
     frames: 2 + n % 3,
     heading: vec3(1.0, 0.0, 0.0),
-    travel_m: step_m * F64(2 + n % 3),
+    travel_m: step_m * F64(1 + n % 3),
     is_bend_checked: true,
   })
 

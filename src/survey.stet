@@ -9,7 +9,7 @@ pub data Fish {
   length_m: F64,
   frames: Size,     // how many sightings the length comes from
   heading: Vector,  // a unit vector from tail to nose
-  travel_m: F64,    // how far it was followed
+  travel_m: F64,    // from its first used frame to its last
   is_bend_checked: Bool,
   recording: Text = "",  // It's only named once its survey is pooled.
 }
@@ -195,10 +195,9 @@ fn combine(track: Str, poses: [Pose]) -> Fish {
   }
 }
 
-// On average a fish is in view for half a step before its first frame, and half after its last.
 fn travel_m(poses: [Pose]) -> F64 {
   [first, .., last] = poses else return 0.0
-  (last.nose - first.nose).length() * F64(poses.size) / F64(poses.size - 1)
+  (last.nose - first.nose).length()
 }
 
 pub fn median(lengths: [F64]) -> F64 {

@@ -32,7 +32,7 @@ test "travel follows the frames, and not the order of the rows" {
     side_on(0.5, "a", 3, 0.2),
     side_on(0.5, "a", 1, 0.0),
   ]).fish[0]
-  expect fish.travel_m.is_near(0.3, 1e-9)
+  expect fish.travel_m.is_near(0.2, 1e-9)
   expect (fish.heading - vec3(1.0, 0.0, 0.0)).length() < 1e-9
 }
 

@@ -17,8 +17,8 @@ pub type Visibility {
   spans_m: List<F64>,       // shortest first
   inverse_sums: List<F64>,  // the sum of 1/s over each `spans_m[i..]`, including the empty one
   step_m: F64,              // how far a fish swims between frames
-  travel_m: F64 = 0.0,      // how far a fish is followed, up to one crossing of the view
-  crossed: F64 = 0.0,       // the same, as a fraction of a crossing
+  crossing_m: F64 = 0.0,    // how far a typical fish swims while it's in view
+  crossed: F64 = 0.0,       // how far across the fish were followed, from 0 in stills to 1
 }
 
 pub fn Visibility.new(rig: Rig, fish: [Fish]) -> Visibility {
@@ -32,14 +32,16 @@ pub fn Visibility.new(rig: Rig, fish: [Fish]) -> Visibility {
   typical_m = survey.median(fish.map(one => one.length_m))
   (fits, arrivals_per_m) = (stills.still_chance(typical_m), stills.arrivals_per_m(typical_m))
   if not (fits > 0.0 and arrivals_per_m > 0.0) { return stills }
-  crossing_m = fits / arrivals_per_m
-  travel_m = min(math.sum_of(fish, one => one.travel_m) / F64(fish.size), crossing_m)
-  Visibility { ..stills, travel_m, crossed: travel_m / crossing_m }
+
+  followed_m = math.sum_of(fish, one => one.travel_m)
+  if followed_m == 0.0 { return stills }
+  across_m = math.sum_of(fish, one => stills.travel_across_m(one.length_m))
+  crossed = min(followed_m / across_m, 1.0)
+  Visibility { ..stills, crossing_m: fits / arrivals_per_m, crossed }
 }
 
 fn typical_step_m(fish: [Fish]) -> F64 {
-  steps =
-    fish.filter_map(one => if one.frames > 1 { some(one.travel_m / F64(one.frames)) } else { none })
+  steps = fish.filter(one => one.frames > 1).map(one => one.travel_m / F64(one.frames - 1))
   if steps.is_empty() { 0.0 } else { survey.median(steps) }
 }
 
@@ -62,8 +64,16 @@ fn Visibility.arrivals_per_m(self, length_m: F64) -> F64 {
   math.sum_of([0.1, 0.3, 0.5, 0.7, 0.9], part => @opening(length_m + part * @step_m)) / 5.0
 }
 
+// The mean distance from first frame to last, of fish that swim right across. It's made up of whole
+// steps, and each needs room for both the fish and the step. So in slow video it's far shorter than
+// a crossing, and most fish are seen just once.
+fn Visibility.travel_across_m(self, length_m: F64) -> F64 {
+  fits_twice = @still_chance(length_m + @step_m)
+  if fits_twice > 0.0 { fits_twice / @arrivals_per_m(length_m) } else { 0.0 }
+}
+
 fn Visibility.chance(self, length_m: F64) -> F64 {
-  (1.0 - @crossed) * @still_chance(length_m) + @travel_m * @arrivals_per_m(length_m)
+  (1.0 - @crossed) * @still_chance(length_m) + @crossed * @crossing_m * @arrivals_per_m(length_m)
 }
 
 // How much a measured fish counts for. Only the ratios between these matter.

@@ -77,8 +77,12 @@ fn room(length: F64) -> F64 {
 }
 
 test "fish that are followed halfway across get a correction halfway between the two" {
-  halfway = fish(room(0.6) / opening(0.6) / 2.0)
-  video = Visibility(plain_rig, [0.3, 0.6, 0.7].map(length_m => Fish { ..halfway, length_m }))
+  halfway = [0.3, 0.6, 0.7].map(length_m => Fish {
+    ..fish(room(length_m) / opening(length_m) / 2.0),
+    length_m,
+  })
+
+  video = Visibility(plain_rig, halfway)
   for length in [0.3, 0.9, 1.2] {
     expected = (room(length) / room(0.6) + opening(length) / opening(0.6)) / 2.0
     expect (video.chance(length) / video.chance(0.6)).is_near(expected, 0.01)
@@ -86,7 +90,7 @@ test "fish that are followed halfway across get a correction halfway between the
 }
 
 test "a fish that only fits between two frames is missed too" {
-  video = Visibility(plain_rig, [Fish { ..fish(1.2), frames: 4 }])
+  video = Visibility(plain_rig, [Fish { ..fish(0.9), frames: 4 }])
   for length in [0.3, 0.9, 1.2] {
     expected = caught_every(0.3, length) / caught_every(0.3, 0.6)
     expect (video.chance(length) / video.chance(0.6)).is_near(expected, 0.01)
