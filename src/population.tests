@@ -148,18 +148,19 @@ test "a measured fish that hardly ever fits shows that the view is too small" {
 type StepCentimeters = Int where 5 <= it <= 100
 type FramesTaken = Int where 1 <= it <= 20
 
-// Takes some frames of fish that are spread evenly through the water, and all swim the same way.
-// Steps of irrational size keep them from lining up with the view's walls.
+// Takes some frames of fish that swim in files, a frame's swim apart, so that each moves up to the
+// place of the one ahead. Steps of irrational size spread the files evenly through the water.
 fn filmed(length_m: F64, step_m: F64, frames: Int) -> List<Sighting> {
-  (half, swum_m) = (vec3(length_m / 2.0, 0.0, 0.0), step_m * F64(frames - 1))
+  half = vec3(length_m / 2.0, 0.0, 0.0)
   var seen = List<Sighting>()
-  for n in 0..50_000 {
+  for n in 0..2000 {
     parts = [0.8191725134, 0.6710436067, 0.5497004779].map(step => F64(n) * step % 1.0)
-    start = vec3(0.7 - (1.2 + swum_m) * parts[0], 1.2 * parts[1] - 0.6, parts[2] + 0.5)
-    for frame in 0..frames {
-      middle = start + vec3(step_m * F64(frame), 0.0, 0.0)
-      if [middle + half, middle - half].all(end => is_in_both_frames(end, plain_rig)) {
-        seen.push(sighting_of(middle + half, middle - half, "{length_m} {n}", frame))
+    for place in 0..25 {
+      middle = vec3(step_m * (F64(place) + parts[0]) - 0.5, 1.2 * parts[1] - 0.6, parts[2] + 0.5)
+      (nose, tail) = (middle + half, middle - half)
+      if not [nose, tail].all(end => is_in_both_frames(end, plain_rig)) { continue }
+      for frame in 0..frames {
+        seen.push(sighting_of(nose, tail, "{length_m} {n} {place - frame}", frame))
       }
     }
   }
