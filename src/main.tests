@@ -1085,3 +1085,44 @@ test "fish that are too small change nothing in a forecast, or in its list" with
     expect forecast_on("2027-03-01") == without
   })
 }
+
+// The cameras are 12 cm apart and see to 3 m, and the marks are off by a couple of pixels.
+const unsteady: [u8] = embed "../test/unsteady.csv"
+
+fn with_unsteady_marks(rows: Str, scene: fn()) {
+  with_surveys(rows, () => {
+    write_file("rig", roomy_rig.replace("-0.2", "-0.12").replace(`"far_m": 2`, `"far_m": 3`))
+    write_file("seen", unsteady)
+    scene()
+  })
+}
+
+test "unsteady marks on distant fish bring a warning" with scenarios {
+  expected = """
+    Sightings      33 used, 127 rejected
+                   too near or too far: 1
+                   badly angled: 11
+                   bent: 115
+    Fish measured  33
+    Hand-weighed   6 fish, 54.0 to 84.0 cm
+                   measured fish outside that range: 0
+    Weight curve   kg = 11.983 * meters^2.954, with 2.1% scatter
+
+    Mean weight    3.888 kg (95% interval 3.509 to 4.307)
+                   3.859 kg before correcting for fish that didn't fit
+    Biomass        194,400 kg (95% interval 175,450 to 215,350)
+    Uncertainty    sampling 10.0%, curve 2.4%, calibration not included
+    Warning        the marks are too unsteady at this distance, so these figures may be high
+
+    Size class     Share    Fish      95% interval
+    under 3 kg     19.9%   9,951   4,694 to 18,277
+    3 to 4 kg      45.0%  22,495  14,667 to 30,842
+    4 to 5 kg      17.3%   8,675   3,977 to 16,757
+    5 kg and over  17.8%   8,879   4,095 to 16,999
+    Stock                 50,000
+
+    """
+  with_unsteady_marks("", () => {
+    expect run_command(thirty_command) == CommandResult { stdout: expected }
+  })
+}
