@@ -15,7 +15,7 @@ RIG = dict(left=CAMERA, right=CAMERA, rotation=[0, TOE_IN, 0], translation_m=[-B
            near_m=0.6, far_m=1.6)
 OTHER_CAMERA = dict(width=1400, height=900, fx=1260, fy=1245, cx=670, cy=465, k1=0.05, p1=-0.002)
 UNLIKE_RIG = dict(RIG, right=OTHER_CAMERA)
-CENTER, REACH = (0.1, 0, 1.2), 1.25  # a ball that holds the whole view
+BALLS = {1.6: ((0.1, 0, 1.2), 1.25), 3: ((0.1, 0, 2.2), 2.5)}  # Each holds a view to that `far_m`.
 
 LOG_LENGTH = NormalDist(log(0.68), 0.09)
 KG_AT_ONE_METER, EXPONENT, SCATTER = 12.5, 3.1, 0.08
@@ -27,7 +27,7 @@ COLUMNS = [f"{side}_{part}_{axis}"
 
 
 # `step_m` is how far a fish swims between frames of video, and `spread` is that of the log lengths.
-Scene = namedtuple("Scene", "step_m spread", defaults=[0.12, LOG_LENGTH.stdev])
+Scene = namedtuple("Scene", "step_m spread noise_px", defaults=[0.12, LOG_LENGTH.stdev, 0.7])
 
 
 def draw_length(rng, spread=LOG_LENGTH.stdev):
@@ -49,17 +49,17 @@ def pixel(c, x, y, z):
     return [u, v] if 0 <= u <= c["width"] and 0 <= v <= c["height"] else None
 
 
-def marks(rng, rig, points):
+def marks(rng, rig, points, noise_px):
     """The tracker's noisy pixels for these points, or None unless both cameras see them all."""
-    seen = []
+    seen, shift = [], rig["translation_m"][0]
     for x, y, z in points:
         left = pixel(rig["left"], x, y, z)
-        right = left and pixel(rig["right"], cos(TOE_IN) * x + sin(TOE_IN) * z - BASELINE, y,
+        right = left and pixel(rig["right"], cos(TOE_IN) * x + sin(TOE_IN) * z + shift, y,
                                cos(TOE_IN) * z - sin(TOE_IN) * x)
         if not right or z > rig["far_m"] + 0.05:
             return None
         seen += left + right
-    return [value + rng.gauss(0, 0.7) for value in seen]
+    return [value + rng.gauss(0, noise_px) for value in seen]
 
 
 def film_one_fish(rng, rig, is_video, size, scene):
@@ -69,15 +69,16 @@ def film_one_fish(rng, rig, is_video, size, scene):
     ahead = (cos(yaw) * cos(pitch), sin(pitch), sin(yaw) * cos(pitch))
     aside = (-sin(yaw), 0, cos(yaw))
     below = (-cos(yaw) * sin(pitch), cos(pitch), -sin(yaw) * sin(pitch))
-    path = moved(moved(CENTER, aside, rng.uniform(-REACH, REACH)), below, rng.uniform(-REACH, REACH))
-    step = scene.step_m if is_video else 2 * REACH
-    along = -REACH + rng.uniform(0, step)
-    while along < REACH:
+    center, reach = BALLS[rig["far_m"]]
+    path = moved(moved(center, aside, rng.uniform(-reach, reach)), below, rng.uniform(-reach, reach))
+    step = scene.step_m if is_video else 2 * reach
+    along = -reach + rng.uniform(0, step)
+    while along < reach:
         middle = moved(path, ahead, along)
         bulge = rng.uniform(0.15, 0.22) if rng.random() < 0.1 else 0
         half = length * (1 - 8 / 3 * bulge**2) / 2
         seen = marks(rng, rig, [moved(middle, ahead, half), moved(middle, ahead, -half),
-                                moved(middle, aside, bulge * length)])
+                                moved(middle, aside, bulge * length)], scene.noise_px)
         if seen:
             yield seen
         along += step
