@@ -28,6 +28,7 @@ None.
 - A mark isn't used where the calibration folds the picture back, or squeezes it to under 15%, as it may in a wide lens's corners. The report counts it under "the cameras disagree".
 - The crew doesn't say how it filmed, and one row for each fish is taken as stills. In stills, a fish counts in inverse proportion to the volume in which it fits. The further the survey's fish were followed across the view, the milder the correction, since a passing fish has many chances to fit. That's judged against how far a passing fish could be followed at the survey's own frame rate, which is taken to be steady.
 - A chance of fitting under 1% is taken as 1%. The report warns if that applies to the longest measured or hand-weighed fish.
+- The marks are too unsteady if the noise in depth between nose and tail is over 6% of a fish's length. That's a root mean square over the fish, divided by the root of their mean number of used frames. The square of a fish that has no mid-body point counts for a third. Marks that are all off by the same amount aren't noise.
 - A condition factor within 1e-14 of a limit counts as on it, so that rounding can't refuse a fish that's exactly there. A length or weight that isn't a number above 0 is refused as such, by its column and line.
 - The curve needs at least three hand-weighed fish, of more than one length, whose weights rise with length. Their range includes both its ends, to the nearest millimeter, rounded as lengths are printed.
 - Giants whose lengths are the same to the millimeter are named in the order of their names' bytes, so `10` comes before `9`, and then in that of their recordings' names. Only the first limit that's broken is given as the reason, so giants aren't named if one of the other three is.

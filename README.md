@@ -94,9 +94,10 @@ Add `--target 5` to that command, and the same report ends with a blank line and
 
 ## Warnings
 
-A warning changes no figure, and no exit code. They follow the `Uncertainty` line, in this order.
+A warning changes no figure, and no exit code. They follow the `Uncertainty` line, in this order. A forecast has each of the first two if any used survey does.
 
-- **`the longest fish hardly ever fit in view, so these figures may be low`.** The longest measured or hand-weighed fish has under a 1% chance of fitting. Film again with the fish further from the cameras, or with wider lenses. A forecast has this warning if any used survey does.
+- **`the longest fish hardly ever fit in view, so these figures may be low`.** The longest measured or hand-weighed fish has under a 1% chance of fitting. Film again with the fish further from the cameras, or with wider lenses.
+- **`the marks are too unsteady at this distance, so these figures may be high`.** Noise in the marks puts a nose or a tail too near or too far, which makes the pen read heavy. The noise is judged from how far the cameras disagree on the measured fish. Lower `far_m` so that only nearer fish are used, and if that leaves too few, film again with the cameras further apart, or with steadier marks. More frames of each fish help too. The warning is meant for pens that noise makes 2% heavy or more, and not for those under 0.5%. It can't see noise if the tracker forces both cameras' marks onto one line.
 - **`the latest survey is off the line, so if the pen was graded, drop the surveys before that`.** On the latest good survey's date, the line's mean, to the nearest gram, is outside that survey's printed interval, whose ends count as inside. If the pen was graded, take the rows from before the grading out of the list. A forecast then needs two surveys from after it. If it wasn't, check that survey's footage, or survey again, since chance alone can do this now and then.
 
 ## The input
@@ -144,7 +145,7 @@ The proofs cover the rules below, in any run that finishes. **The measurements a
 | A forecast is marked as off the line exactly when its line, to the nearest gram, is outside the latest used survey's interval on that survey's date. | That the mark is printed as a warning. |
 | A target's date is the first day, from the latest used survey on, on which the forecast's own line reaches the target, to the nearest gram. It's never further ahead than the surveys reach back. "Not reached" means that no day up to that limit reaches it. | That asking for a target changes nothing else in the report. |
 
-Also only tested: that the correction never favors a shorter fish, the warning about the longest fish, and that the order of the rows doesn't matter. The ranges of the options and of the numbers in the files are checked at run time, as they're read.
+Also only tested: that the correction never favors a shorter fish, the warnings about the longest fish and the marks, that a warning changes no figure, and that the order of the rows doesn't matter. The ranges of the options and of the numbers in the files are checked at run time, as they're read.
 
 test/accuracy.py films simulated pens of known weight with two unlike cameras, in stills and in video. It checks that a survey of 12,000 fish finds the mean within 1%. Then, over 2,800 small surveys, it checks that the mean's 95% interval and each class's hold the truth at least 90% of the time, and aren't needlessly wide. Averaged over 20 runs with different seeds:
 - The mean was within 0.2% of the truth. Uncorrected, it was 2.5% light in video and 4.6% in stills.
@@ -152,6 +153,8 @@ test/accuracy.py films simulated pens of known weight with two unlike cameras, i
 - A class's interval held it at least 95% of the time, and mostly 97% to 99%. Those intervals are cautious: for a well-filled class, about 1.3 times as wide as they need to be.
 
 Its video has a frame for every 12 cm that a fish swims. slow/frame_rates.py, which the gate doesn't run, tries steady rates from 12 to 80 cm a frame, with lengths spread by 9% and by 13%. It checks that the mean, averaged over large surveys, is within 0.5% of the truth.
+
+test/noisy_marks.py adds noise to the marks of pens seen to 1.6 and 3 m, with the cameras 12 and 25 cm apart, in stills and in video. It checks the warning against what the noise did to the mean. In a wider trial, by hand, it caught all 86 pens that were 2% heavy or more, and spared 300 of the 304 under 0.5%. The other four were stills with no mid-body points, and 2 or 3 pixels of noise.
 
 test/forecast_model.py checks the forecasts, target dates, warnings about the line and refusals for 60 simulated pens against a plain model of the method. It doesn't measure how well the method foresees real growth.
 

@@ -36,6 +36,7 @@ pub type Estimate {
   pub readonly margins: Margins,
   pub readonly uncorrected_mean_kg: F64,
   pub readonly is_view_too_small: Bool,
+  pub readonly are_marks_unsteady: Bool,
   pub readonly pen: Population,
 }
   claim @classes.sum(class => class.count) == @stock
@@ -142,6 +143,7 @@ pub fn Estimate.new(
     margins,
     uncorrected_mean_kg: pen.uncorrected_mean_kg(),
     is_view_too_small: pen.is_view_too_small,
+    are_marks_unsteady: pen.are_marks_unsteady,
     pen,
   }
 }

@@ -24,6 +24,7 @@ pub type Forecast {
   pub readonly counts: List<Int>,
   pub readonly margins: Margins,
   pub readonly is_view_too_small: Bool,
+  pub readonly are_marks_unsteady: Bool,
   pub readonly is_latest_off_line: Bool,
   pub readonly trend: Trend,
 }
@@ -93,6 +94,7 @@ pub fn Forecast.new(
     counts: classes.count_each(pen, boundaries, stock),
     margins,
     is_view_too_small: used.any(one => one.found.is_view_too_small),
+    are_marks_unsteady: used.any(one => one.found.are_marks_unsteady),
     is_latest_off_line: not latest.found.mean.covers(at_latest.mean_kg),
     trend,
   }

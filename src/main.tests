@@ -1,6 +1,6 @@
 // These tests run the real main on a simulated machine.
 import random
-import server/scenarios { CommandResult, run_command, write_file }
+import server/scenarios { CommandResult, read_file, run_command, write_file }
 import ./fixtures { plain_rig_json }
 
 // Fish a is 60 cm long, and is bent in its third frame. Fish b is 50 cm long. Fish c is turned by
@@ -1124,5 +1124,54 @@ test "unsteady marks on distant fish bring a warning" with scenarios {
     """
   with_unsteady_marks("", () => {
     expect run_command(thirty_command) == CommandResult { stdout: expected }
+  })
+}
+
+const marks_warning =
+  "Warning        the marks are too unsteady at this distance, so these figures may be high\n"
+
+// The right camera marks each nose 8 pixels low, and each tail 8 pixels high.
+fn shaken(steady_recording: Str) -> Text {
+  rows = steady_recording.lines()[1..].map(row => {
+    var cells = row.split(',').map(cell => "{cell}")
+    (cells[5], cells[9]) = ("608", "592")
+    cells.join(",")
+  })
+
+  "{roomy_header}\n{rows.join("\n")}\n"
+}
+
+test "a forecast warns of the marks if a used survey does, but not an old or a withheld one"
+    with scenarios {
+  name = each("old", "jan", "feb", "short")
+  with_surveys("2026-10-01,old 2027-01-04,jan 2027-02-01,feb 2027-02-08,short", () => {
+    write_file("old", january_again)
+    write_file(name, shaken(read_file(name) else panic("it was written")))
+    outcome = forecast_on("2027-03-01")
+    expect outcome.exit_code == 0
+    expect outcome.stdout.contains(marks_warning) == (name is "jan" | "feb")
+  })
+}
+
+test "the warnings come in order: the longest fish, the marks, and the line" with scenarios {
+  both = "not included\n"
+    + "Warning        the longest fish hardly ever fit in view, so these figures may be low\n"
+    + marks_warning
+  with_weekly_surveys([610, 620, 630, 640, 650, 660, 614], () => {
+    write_file("weighed", "length_cm,weight_kg\n50,1.25\n60,2.16\n400,640\n")
+    write_file("w0", shaken(january))
+    expect run_command("estimate w0 {pen_options}").stdout.contains("{both}\n")
+    expect forecast_on("2027-02-22").stdout
+      .contains("{both}Warning        the latest survey is off")
+  })
+}
+
+test "unsteady marks on fish that are too small bring no warning" with scenarios {
+  with_surveys("", () => {
+    lumps = shaken(recording([150, 200])).lines()[1..].map(row => "lump {row}")
+    write_file("seen", january + lumps.join("\n"))
+    outcome = run_command("estimate seen {pen_options}")
+    expect outcome.exit_code == 0 and outcome.stdout.contains("and left out: 2\n")
+    expect not outcome.stdout.contains("Warning")
   })
 }

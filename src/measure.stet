@@ -1,5 +1,5 @@
 // Turns one sighting into the pose of a fish, or says why it can't be trusted for a length.
-import ./rig { Camera, Pixel, PixelPair, Positive, Rig, Vector }
+import ./rig { Camera, Pixel, PixelPair, Positive, Rig, Triangulated, Vector }
 import ./sightings { Sighting }
 
 pub table Rejection | description: Str {
@@ -23,7 +23,17 @@ pub data Tolerances {
   shortfall_percent: Percent = 5,
 }
 
-pub data Pose { nose: Vector, tail: Vector, mid: Vector? }
+// `depth_noise_m` is a sample of the error in how much further away the nose is than the tail.
+pub data Pose { nose: Vector, tail: Vector, mid: Vector?, depth_noise_m: F64 }
+
+// A slip that both ends share, as from a camera that has sagged, isn't noise, and cancels out.
+fn Pose.new(nose: Triangulated, tail: Triangulated, mid: Vector?) -> Pose {
+  claim identical(result.nose, nose.point) and identical(result.tail, tail.point)
+  claim identical(result.mid, mid)
+
+  depth_noise_m = nose.depth_slip_m - tail.depth_slip_m
+  Pose { nose: nose.point, tail: tail.point, mid, depth_noise_m }
+}
 
 pub fn Pose.length_m(self) -> F64 { (@nose - @tail).length() }
 
@@ -38,7 +48,7 @@ fn Pose.bend_percent(self) -> F64? {
   100.0 * ((try @mid) - @tail).cross(body).length() / body.length_squared()
 }
 
-fn locate(rig: Rig, marked: PixelPair?, tolerances: Tolerances) -> Vector {
+fn locate(rig: Rig, marked: PixelPair?, tolerances: Tolerances) -> Triangulated {
   pixels = marked else fail Rejection.out_of_frame
   if not (rig.left.has_in_frame(pixels.left) and rig.right.has_in_frame(pixels.right)) {
     fail Rejection.out_of_frame
@@ -46,7 +56,7 @@ fn locate(rig: Rig, marked: PixelPair?, tolerances: Tolerances) -> Vector {
 
   found = rig.triangulate(pixels) else fail Rejection.mismatched
   if not (found.mismatch_px <= tolerances.mismatch_px) { fail Rejection.mismatched }
-  found.point
+  found
 }
 
 // The rules for a sighting, as the claims use them. They take triangulation as given.
@@ -56,11 +66,11 @@ spec fn is_in_frame(camera: Camera, pixel: Pixel) -> Bool {
 }
 
 // Where a mark is, if it's in both frames and the cameras agree on it.
-spec fn agreed_point(rig: Rig, marked: PixelPair?, tolerances: Tolerances) -> Vector? {
+spec fn agreed_point(rig: Rig, marked: PixelPair?, tolerances: Tolerances) -> Triangulated? {
   pixels = try marked
   found = try rig.triangulate(pixels)
   is_seen = is_in_frame(rig.left, pixels.left) and is_in_frame(rig.right, pixels.right)
-  if is_seen and found.mismatch_px <= tolerances.mismatch_px { found.point } else { none }
+  if is_seen and found.mismatch_px <= tolerances.mismatch_px { found } else { none }
 }
 
 spec fn is_measurable(rig: Rig, nose: Vector, tail: Vector) -> Bool {
@@ -82,10 +92,14 @@ spec fn is_straight(body: Vector, to_mid: Vector, tolerances: Tolerances) -> Boo
 pub spec fn good_pose(rig: Rig, sighting: Sighting, tolerances: Tolerances) -> Pose? {
   nose = try agreed_point(rig, sighting.nose, tolerances)
   tail = try agreed_point(rig, sighting.tail, tolerances)
-  if not (is_measurable(rig, nose, tail) and is_side_on(nose - tail, tolerances)) { return none }
-  if sighting.mid is none { return Pose { nose, tail, mid: none } }
-  mid = try agreed_point(rig, sighting.mid, tolerances)
-  if is_straight(nose - tail, mid - tail, tolerances) { Pose { nose, tail, mid } } else { none }
+  body = nose.point - tail.point
+  if not (is_measurable(rig, nose.point, tail.point) and is_side_on(body, tolerances)) {
+    return none
+  }
+
+  if sighting.mid is none { return Pose(nose, tail, none) }
+  mid = (try agreed_point(rig, sighting.mid, tolerances)).point
+  if is_straight(body, mid - tail.point, tolerances) { Pose(nose, tail, mid) } else { none }
 }
 
 // Fails with the first Rejection that applies. Each test is written so that a NaN fails it.
@@ -96,11 +110,11 @@ pub fn pose(rig: Rig, sighting: Sighting, tolerances: Tolerances) -> Pose {
     none => fails
   }
 
-  found = Pose {
-    nose: locate(rig, sighting.nose, tolerances),
-    tail: locate(rig, sighting.tail, tolerances),
-    mid: sighting.mid.map(pixels => locate(rig, pixels, tolerances)),
-  }
+  found = Pose(
+    locate(rig, sighting.nose, tolerances),
+    locate(rig, sighting.tail, tolerances),
+    sighting.mid.map(pixels => locate(rig, pixels, tolerances).point),
+  )
 
   if not (0.0 < found.length_m() < F64.infinity()) { fail Rejection.mismatched }
   if not [found.nose, found.tail].all(end => rig.near_m <= end.z <= rig.far_m) {

@@ -1,4 +1,4 @@
-import vectors { vec3 }
+import vectors { vec2, vec3 }
 import ./fixtures { is_in_both_frames, pixels_of, plain_rig, side_on, sighting_of, unlike_rigs }
 
 fn length_of(sighting: Sighting) -> F64 { pose(plain_rig, sighting, Tolerances {}).length_m() }
@@ -80,4 +80,20 @@ test "marks that can't be of one fish are rejected" {
 test "a length that overflows is rejected" {
   vast = Rig { ..plain_rig, translation_m: [-1e154, 0.0, 0.0], far_m: 1e200 }
   expect pose(vast, side_on(0.6), Tolerances {}) fails :mismatched
+}
+
+test "the noise in depth is what the marks' miss would do if it were sideways" {
+  depth_m = each(0.8, 1.4)
+  exact = sighting_of(vec3(0.2, 0.0, depth_m), vec3(0.0, 0.0, depth_m))
+  (some(nose), some(tail)) = (exact.nose, exact.tail) else panic("both are marked")
+  [low_nose, low_tail, sideways] = [(nose, 0.0, 1.0), (tail, 0.0, 1.0), (nose, 1.0, 0.0)].map(
+    ((marks, x, y)) => PixelPair { ..marks, right: marks.right + vec2(x, y) }
+  ) else panic("there are three")
+
+  moved_m = pose(plain_rig, Sighting { ..exact, nose: sideways }, Tolerances {}).nose.z - depth_m
+  noisy = pose(plain_rig, Sighting { ..exact, nose: low_nose }, Tolerances {})
+  expect (noisy.depth_noise_m.abs() / moved_m).is_near(1.0, 0.05)
+
+  sagged = pose(plain_rig, Sighting { ..exact, nose: low_nose, tail: low_tail }, Tolerances {})
+  expect sagged.depth_noise_m.abs() < 0.05 * moved_m
 }

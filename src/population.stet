@@ -2,6 +2,7 @@
 import math
 import ./confidence
 import ./curve { Curve }
+import ./noise
 import ./rig { Rig }
 import ./survey { Fish }
 import ./visibility { Visibility }
@@ -16,6 +17,7 @@ pub data Population {
   curve: Curve,
   scale_margin: F64 = 0.0,
   is_view_too_small: Bool = false,
+  are_marks_unsteady: Bool = false,
 } where members.size >= 2
 
 // The independent 95% margins on the logarithm of the mean weight. So 0.02 is about 2%.
@@ -41,6 +43,7 @@ pub fn Population.new(rig: Rig, fish: [Fish], curve: Curve) -> Population {
     curve,
     scale_margin: (rig.scale_error_percent / 100.0).log1p(),
     is_view_too_small: not visibility.can_correct(longest_m),
+    are_marks_unsteady: noise.is_too_much(by_length),
   }
 }
 

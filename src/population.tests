@@ -104,6 +104,18 @@ test "a longer fish never has a smaller share, so correcting never makes the pen
   expect Population(cameras, fish.reversed(), cube_law) == pen
 }
 
+test "the warning about the marks changes nothing else in a pen" (
+  first: Swimmer,
+  second: Swimmer,
+  rest: List<Swimmer>,
+) {
+  fish = shoal_of([first, second] + rest)
+  steady = Population(plain_rig, fish, cube_law)
+  expect not steady.are_marks_unsteady
+  expect Population(plain_rig, fish.map(one => Fish { ..one, depth_noise_m: 0.5 }), cube_law)
+    == Population { ..steady, are_marks_unsteady: true }
+}
+
 // Generated shoals seldom have two lengths close together, where a small dip would show.
 test "in video, the shares rise with every millimeter, however long each fish was followed" {
   step_m = each(0.02, 0.12, 0.4)

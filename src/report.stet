@@ -16,6 +16,8 @@ const most_giants_named = 10
 
 const view_too_small = "the longest fish hardly ever fit in view, so these figures may be low"
 
+const unsteady_marks = "the marks are too unsteady at this distance, so these figures may be high"
+
 const off_line =
   "the latest survey is off the line, so if the pen was graded, drop the surveys before that"
 
@@ -98,6 +100,7 @@ pub fn figures(found: Estimate) -> Text {
     )
     + biomass_lines(found.biomass, found.margins)
     + warning(found.is_view_too_small, view_too_small)
+    + warning(found.are_marks_unsteady, unsteady_marks)
     + "\n"
     + class_table(found)
 }
@@ -107,6 +110,7 @@ pub fn forecast_figures(found: Forecast) -> Text {
     + line("Mean weight", mean_weight(found.mean))
     + biomass_lines(found.biomass, found.margins)
     + warning(found.is_view_too_small, view_too_small)
+    + warning(found.are_marks_unsteady, unsteady_marks)
     + warning(found.is_latest_off_line, off_line)
     + "\n"
     + forecast_class_table(found)

@@ -52,7 +52,11 @@ pub Rig is Json
 pub data PixelPair { left: Pixel, right: Pixel }
 
 // `mismatch_px` is how far the point appears from where it was marked, in the worse camera.
-pub data Triangulated { point: Vector, mismatch_px: F64 }
+//
+// Noise across the plane of the two lines of sight makes them miss each other. Noise along it can't
+// be seen, and moves the point nearer or further. `depth_slip_m` is how far it would move the point
+// if it were as large as the miss. Its sign says which line passes above the other.
+pub data Triangulated { point: Vector, mismatch_px: F64, depth_slip_m: F64 }
 
 pub fn parse(text: Str) -> Rig { json.decode_strict<Rig>(text) }
 
@@ -147,5 +151,11 @@ pub fn Rig.triangulate(self, pixels: PixelPair) -> Triangulated? {
 
   left_error = (try @left.project(point)) - pixels.left
   right_error = (try @right.project(@point_to_right(point))) - pixels.right
-  Triangulated { point, mismatch_px: max(left_error.length(), right_error.length()) }
+  miss_m = baseline.dot(normal) / normal.length()
+  sine_between = normal.length() / (left_ray.length() * right_ray.length())
+  Triangulated {
+    point,
+    mismatch_px: max(left_error.length(), right_error.length()),
+    depth_slip_m: miss_m / sine_between,
+  }
 }

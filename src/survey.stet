@@ -1,4 +1,5 @@
 // Combines the sightings of each track into one measured fish.
+import math
 import sorted
 import ./measure { Percent, Pose, Rejection, Tolerances, good_pose }
 import ./rig { Rig, Vector }
@@ -11,7 +12,8 @@ pub data Fish {
   heading: Vector,  // a unit vector from tail to nose
   travel_m: F64,    // from its first used frame to its last
   is_bend_checked: Bool,
-  recording: Text = "",  // It's only named once its survey is pooled.
+  depth_noise_m: F64 = 0.0,  // the root mean square of its poses' own
+  recording: Text = "",      // It's only named once its survey is pooled.
 }
 
 // `rejections` has the reason for each sighting that wasn't used.
@@ -192,6 +194,9 @@ fn combine(track: Str, poses: [Pose]) -> Fish {
     heading: (middle.nose - middle.tail) / middle.length_m(),
     travel_m: travel_m(poses),
     is_bend_checked: poses.any(pose => pose.mid is not none),
+    depth_noise_m: (
+      math.sum_of(poses, pose => pose.depth_noise_m.powi(2)) / F64(poses.size)
+    ).sqrt(),
   }
 }
 
