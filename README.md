@@ -102,11 +102,11 @@ A warning changes no figure, and no exit code. They follow the `Uncertainty` lin
 
 ## The input
 
-example/ has one of each file.
+example/ has one of each file. In any of the CSV files, **a pair of ditto marks (`"`) swallows the rows between them,** since they're read as one quoted cell.
 
 **Sightings** is a CSV file with a row for each fish in each frame, in any order. `track` names the fish, and `frame` is a whole number. The other columns are pixels from the top left corner: `left_nose_x`, `left_nose_y`, `right_nose_x` and `right_nose_y`, and the same four for `tail`. Four more for `mid`, a point halfway along the spine, are optional, but without them a bend can't be seen in a single frame, or in a fish that's bent in most of its frames. A fish with no mid-body point in any of its used sightings is kept, and both commands count it as "not checked for a bend". Leave a cell empty for a point that wasn't seen.
 
-**Samples** is a CSV file of hand-weighed fish, with `length_cm` and `weight_kg`. Measure them between the same points that the cameras mark, and include the pen's smallest and largest. Each one's condition factor, 100,000 × kg / cm³, has to be from 0.5 to 2.5, both included. Otherwise the file is bad input, and the message gives the first such line. No row is dropped, and no option lifts this limit. A slip that leaves a plausible fish, such as 6.32 for 3.62 kg, still gets through.
+**Samples** is a CSV file of hand-weighed fish, with `length_cm` and `weight_kg`. Measure them between the same points that the cameras mark, and include the pen's smallest and largest. Each one's condition factor, 100,000 × kg / cm³, has to be from 0.5 to 2.5, both included. Otherwise the file is bad input, and the message gives the first such line. No row is dropped, and no option lifts this limit. A slip that leaves a plausible fish, such as 6.32 for 3.62 kg, still gets through. **A sample in millimeters and grams is accepted** too, since `714,3820` has the same condition factor as `71.4,3.82`. The range then ends at 714 cm, and no fish is a giant, so check the report's `Hand-weighed` line.
 
 **Surveys** is a CSV file with a row for each recording, in any order. `date` is YYYY-MM-DD, and `sightings` names a sightings file, relative to this file's folder. It's bad input if a row has an impossible date, a missing or bad recording, or a copy, and the message gives the first such line. A recording is a copy if it has the same tracks, frames and marks as an earlier row's, whatever its row order, line ends, spelling of numbers or other columns. One with no sightings is never a copy. **A partial copy, or one with renamed tracks, counts twice.** `--on` can't be before the latest date listed.
 
@@ -122,6 +122,7 @@ example/ has one of each file.
 The intervals take these on trust, and don't cover their being wrong:
 - The stock count, and every hand-weighed length and weight that makes a plausible fish.
 - That fish of every size swim evenly through the view, at the same speed.
+- That the cameras stay still. **Winching them while filming reads light,** by 1.8% in a simulated pen, with no warning.
 - That each mark is on the right spot of the right fish, and that each fish has one track name, with a row for every frame in which it was seen.
 
 ## What's proved, and what's tested
@@ -136,7 +137,7 @@ The proofs cover the rules below, in any run that finishes. **The measurements a
 | A fish's length comes from all of its used sightings, and no others. It counts as checked for a bend exactly when one of them has a mid-body point. | That the length is their median, and the count of unchecked fish. |
 | No curve is fitted to a fish whose condition factor is outside 0.5 to 2.5. The hand-weighed range runs from the shortest fish in the fit to the longest. | That every plausible fish is in the fit, and when samples are refused. |
 | An estimate's pen is made from all the measured fish that aren't too small, and no others. | That the figures all come from that pen, and the counts of fish that are printed. |
-| There's no biomass if too few such fish were measured, too many of all the fish are outside that range, too much of it comes from those, or too much comes from giants. The reason given is the first of these limits that's broken. | Which fish are giants, and the two shares of the biomass. That a survey within the limits gets a biomass. |
+| There's no biomass if too few of those were measured, too many of all the measured fish are outside the hand-weighed range, too much of it comes from fish outside it, or too much comes from giants. The reason given is the first of these limits that's broken. | Which fish are giants, and the two shares of the biomass. That a survey within the limits gets a biomass. |
 | The limits, the stock count, the forecast's date and the target are the ones in the options. | The defaults, and that the right rig, temperatures and class boundaries are used. |
 | In an estimate or a forecast, the size classes add up exactly to the stock count, and none is negative. The biomass is exactly the mean times the stock count. The mean, the biomass and any class with an interval lie inside their intervals. | |
 | Pooling a date's recordings keeps their total number of fish, and no recording's track counts twice. Every survey that's used has met the limits above. | That each date gets its own recordings, and that a copy is refused. |

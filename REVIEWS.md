@@ -1,5 +1,7 @@
 # Reviews
 
+Both bugs below have since been dealt with, as have questions 1, 6, 7 and 10. The owner has settled the rest: they stay as limits.
+
 ## 2027-01-08, after `--target` (at 0b8e786)
 
 ### Bug: video with a low frame rate reads heavy, and its 95% interval misses too often
