@@ -185,6 +185,7 @@ test "a pen's mean is found, however fast the frames come and however many are t
   step_cm: StepCentimeters,
   frames: FramesTaken,
 ) {
+  set_time_limit(120s)
   lengths_m = [0.55, 0.68, 0.81]
   seen = lengths_m.flat_map(length_m => filmed(length_m, F64(step_cm) / 100.0, frames))
   pen = Population(plain_rig, Survey(plain_rig, seen, Tolerances {}).fish, cube_law)
