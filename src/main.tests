@@ -1,12 +1,33 @@
 // These tests run the real main on a simulated machine.
 import random
-import server/scenarios { CommandResult, read_file, run_command, write_file }
+import server/scenarios { CommandResult, run_command, write_file }
 import ./fixtures { plain_rig_json }
+
+// Runs `scene` on a machine that has the files `rig` and `weighed`.
+fn with_files(rig_json: Str, samples: Str, scene: fn()) {
+  scenarios.run(main, autostart: false, files: [("rig", rig_json), ("weighed", samples)], scene)
+}
+
+fn refusal(message: Str) -> CommandResult {
+  CommandResult { exit_code: 2, stderr: "penweight: {message}\n" }
+}
+
+const estimate_command = "estimate seen --rig rig --samples weighed --stock 1001"
+
+// The hand-weighed fish, named for their range in centimeters.
+const weighed_50_to_80 = "length_cm,weight_kg\n50,1.25\n60,2.16\n80,5.12\n"
+const weighed_55_to_80 = "length_cm,weight_kg\n55,2.05\n60,2.6\n68,3.9\n74,4.8\n80,6.3\n"
+const weighed_54_to_84 = "length_cm,weight_kg\n54,1.95\n60,2.6\n66,3.6\n72,4.45\n78,5.85\n84,7.1\n"
+
+// The plain rig, whose sightings have no mid-body points.
+
+const plain_header = "track,frame,left_nose_x,left_nose_y,left_tail_x,left_tail_y,"
+  + "right_nose_x,right_nose_y,right_tail_x,right_tail_y"
 
 // Fish a is 60 cm long, and is bent in its third frame. Fish b is 50 cm long. Fish c is turned by
 // 34 degrees.
-const seen = """
-  track,frame,left_nose_x,left_nose_y,left_tail_x,left_tail_y,right_nose_x,right_nose_y,right_tail_x,right_tail_y
+const three_fish = """
+  {plain_header}
   a,1,1000,400,400,400,800,400,200,400
   b,1,900,300,400,300,700,300,200,300
   a,2,1000,400,400,400,800,400,200,400
@@ -14,21 +35,140 @@ const seen = """
   c,3,900,400,600,400,700,400,350,400
   """
 
-const weighed = "length_cm,weight_kg\n50,1.25\n60,2.16\n80,5.12\n"
-
-const estimate_command = "estimate seen --rig rig --samples weighed --stock 1001"
-
-fn with_tool(scene: fn()) {
-  scenarios.run(
-    main,
-    autostart: false,
-    files: [("rig", plain_rig_json), ("seen", seen), ("weighed", weighed)],
-    scene,
-  )
+fn with_three_fish(scene: fn()) {
+  with_files(plain_rig_json, weighed_50_to_80, () => {
+    write_file("seen", three_fish)
+    scene()
+  })
 }
 
-fn refusal(message: Str) -> CommandResult {
-  CommandResult { exit_code: 2, stderr: "penweight: {message}\n" }
+// The roomy rig, which has space for a giant.
+
+const wide_camera = `{"width": 2000, "height": 1200, "fx": 1000, "fy": 1000, "cx": 1000, "cy": 600}`
+
+// A meter from this rig, a pixel is a millimeter.
+const roomy_rig = """
+  \{"left": {wide_camera}, "right": {wide_camera}, "translation_m": [-0.2, 0, 0], "near_m": 0.6, "far_m": 2}
+  """
+
+const roomy_header = "track,frame,left_nose_x,left_nose_y,right_nose_x,right_nose_y,"
+  + "left_tail_x,left_tail_y,right_tail_x,right_tail_y,left_mid_x,left_mid_y,right_mid_x,right_mid_y"
+
+fn roomy_row(track: Str, mm: F64, frame: Int = 1, mid: Str = "1100,600,900,600") -> Text {
+  (nose, tail) = (1100.0 + mm / 2.0, 1100.0 - mm / 2.0)
+  "{track},{frame},{nose},600,{nose - 200.0},600,{tail},600,{tail - 200.0},600,{mid}"
+}
+
+// A row for each length, with the tracks f1, f2 and so on.
+fn shoal(lengths_mm: [Int]) -> List<Text> {
+  List.filled_by(lengths_mm.size, at => roomy_row("f{at + 1}", F64(lengths_mm[at])))
+}
+
+fn write_recording(name: Str, rows: [Text]) {
+  write_file(name, "{roomy_header}\n{rows.join("\n")}\n")
+}
+
+fn with_roomy_rig(samples: Str, scene: fn()) { with_files(roomy_rig, samples, scene) }
+
+// One recording, for `estimate` or `lengths`.
+
+const thirty_fish = shoal(List.filled_by(30, n => 580 + 7 * n))
+const thirty_command = "{estimate_command} --stock 50000 --min-fish 30 --classes 3,4,5"
+
+fn with_recording(rows: [Text], scene: fn()) {
+  with_roomy_rig(weighed_55_to_80, () => {
+    write_recording("seen", rows)
+    scene()
+  })
+}
+
+// A list of surveys, for `forecast`.
+
+const january = shoal([
+  682, 602, 626, 662, 614, 648, 656, 620, 604, 656, 684, 628, 638, 708, 630, 632, 734, 596, 678,
+  580, 630, 702,
+])
+
+// Other fish, which are just as long as January's.
+const january_again = january.reversed().map(row => "g{row[1..]}")
+
+const february = shoal([
+  726, 730, 682, 654, 642, 682, 644, 630, 686, 684, 700, 648, 680, 678, 628, 698, 692, 764, 688,
+  674, 724, 686, 712, 668,
+])
+
+// Too few for a survey.
+const four_fish = shoal([700, 660, 694, 754])
+
+const steady = "--sea 10,10,10,10,10,10,10,10,10,10,10,10"
+const seasonal = "--sea 6,5,5.5,6,9,12,14,15,13,11,9,7"
+const pen_options = "--rig rig --samples weighed --stock 1000 --min-fish 20 --classes 3,4,5"
+
+// `rows` is the list, with spaces between its rows. It may name `jan`, `feb` and `short`, or
+// recordings that the scene writes.
+fn with_surveys(rows: Str, scene: fn()) {
+  with_roomy_rig(weighed_54_to_84, () => {
+    write_file("surveys", "date,sightings\n{rows.replace(" ", "\n")}\n")
+    write_recording("jan", january)
+    write_recording("feb", february)
+    write_recording("short", four_fish)
+    scene()
+  })
+}
+
+fn forecast_on(date: Str, options: Str = steady) -> CommandResult {
+  run_command("forecast surveys --on {date} {pen_options} {options}")
+}
+
+const pooled_options = "{seasonal} {pen_options} --stock 1501 --classes 4,4.5,5,6"
+
+// Three surveys, whose latest is pooled from two recordings. They're in a folder with their list.
+fn with_pooled_surveys(scene: fn()) {
+  with_roomy_rig(weighed_54_to_84, () => {
+    write_file("rig", roomy_rig.replace(`"near_m"`, `"scale_error_percent": 1, "near_m"`))
+    write_file(
+      "pen/surveys",
+      "date,sightings\n2028-02-21,am\n2027-12-20,dec\n2028-01-17,jan\n2028-02-21,pm\n",
+    )
+    write_recording("pen/dec", shoal([
+      742, 636, 674, 666, 690, 610, 646, 634, 622, 630, 642, 650, 628, 674, 640, 550, 702, 646, 634,
+      670, 668,
+    ]))
+    write_recording("pen/jan", shoal([
+      684, 724, 648, 714, 670, 670, 746, 686, 678, 706, 720, 678, 700, 646, 668, 664, 634, 628, 624,
+      672, 674, 668,
+    ]))
+    write_recording("pen/am", shoal([702, 716, 684, 712, 732, 714, 754, 670, 702, 676, 672, 694]))
+    write_recording("pen/pm", shoal([658, 660, 724, 620, 694, 622, 738, 708, 748, 682, 714]))
+    scene()
+  })
+}
+
+// Survey a is a day too old. Survey c has too few fish, and e has a giant.
+fn with_old_and_withheld_surveys(scene: fn()) {
+  with_surveys("2027-03-02,a 2027-03-03,b 2027-04-20,c 2027-06-01,d 2027-06-08,e", () => {
+    write_recording("a", shoal([
+      570, 628, 610, 604, 654, 622, 610, 684, 602, 576, 572, 602, 644, 650, 660, 684, 680, 644, 668,
+      644,
+    ]))
+    write_recording("b", shoal([
+      616, 674, 592, 558, 630, 644, 636, 640, 618, 602, 596, 616, 610, 656, 646, 580, 648, 622, 662,
+      676, 644,
+    ]))
+    write_recording("c", shoal([692, 684, 602, 582, 646]))
+    write_recording("d", shoal([
+      696, 688, 688, 670, 696, 690, 728, 654, 780, 576, 692, 722, 682, 662, 688, 716, 734, 634, 698,
+      666, 728, 670,
+    ]))
+    write_recording(
+      "e",
+      shoal([
+        674, 730, 666, 718, 656, 728, 698, 750, 730, 702, 690, 716, 698, 670, 722, 616, 698, 774,
+        718, 652, 738, 706, 680, 680, 704, 730, 696, 762, 678,
+      ]) + [roomy_row("shadow", 1100.0)],
+    )
+    scene()
+  })
 }
 
 test "lengths lists each fish once, and accounts for every sighting" with scenarios {
@@ -40,7 +180,7 @@ test "lengths lists each fish once, and accounts for every sighting" with scenar
                    not checked for a bend (no mid-body point): 2
 
     """
-  with_tool(() => {
+  with_three_fish(() => {
     expect run_command("lengths seen --rig rig")
       == CommandResult { stdout: "track,length_cm,frames\na,60.0,2\nb,50.0,1\n", stderr: summary }
     expect run_command("lengths seen --rig rig --max-angle 35 --max-shortfall 11").stdout
@@ -50,7 +190,7 @@ test "lengths lists each fish once, and accounts for every sighting" with scenar
 
 // Each fish is 60 cm long, and is named for its flaw: a bulge in percent, or a mismatch in pixels.
 const flawed = """
-  {seen.lines()[0]},left_mid_x,left_mid_y,right_mid_x,right_mid_y
+  {plain_header},left_mid_x,left_mid_y,right_mid_x,right_mid_y
   bulge 7.5,1,1000,400,400,400,800,400,200,400,700,445,500,445
   bulge 8.5,1,1000,400,400,400,800,400,200,400,700,451,500,451
   mismatch 4.5,1,1000,400,400,400,800,409,200,400,,,,
@@ -65,7 +205,7 @@ test "--max-bend and --max-mismatch each move their own limit, up or down" with 
     ("--max-mismatch 5.6", "bulge 7.5, mismatch 4.5, mismatch 5.5"),
     ("--max-mismatch 4.4", "bulge 7.5"),
   )
-  with_tool(() => {
+  with_three_fish(() => {
     write_file("seen", flawed)
     listed = run_command("lengths seen --rig rig {options}").stdout
     expect listed.lines()[1..].map(row => row.cut(',').0).join(", ") == kept
@@ -83,11 +223,11 @@ test "a wide lens behind a flat port measures a fish in the corner of its frame"
 
   // Both fish are 60 cm long, and a meter away.
   marks = """
-    {seen.lines()[0]}
+    {plain_header}
     center,1,1346.2,540.0,777.0,540.0,1143.0,540.0,573.8,540.0
     corner,1,1881.4,923.9,1072.9,822.3,1520.3,863.2,885.0,821.2
     """
-  with_tool(() => {
+  with_three_fish(() => {
     write_file("rig", wide_rig)
     write_file("seen", marks)
     expect run_command("lengths seen --rig rig").stdout
@@ -96,9 +236,9 @@ test "a wide lens behind a flat port measures a fish in the corner of its frame"
 }
 
 test "bad input is refused, with its file and place" with scenarios {
-  with_tool(() => {
+  with_three_fish(() => {
     expect run_command("lengths nope --rig rig") == refusal("nope: no such file or folder")
-    write_file("twice", seen.replace("a,2", "a,1"))
+    write_file("twice", three_fish.replace("a,2", "a,1"))
     expect run_command("lengths twice --rig rig")
       == refusal("twice: line 4 has the same track and frame as line 2")
     expect run_command("lengths seen --rig rig --max-angle 91").exit_code == 2
@@ -109,7 +249,7 @@ test "bad input is refused, with its file and place" with scenarios {
 // A hundred fish of 60 cm.
 fn uniform_shoal() -> Text {
   rows = List.filled_by(100, n => "{n},1,1000,400,400,400,800,400,200,400")
-  "{seen.lines()[0]}\n{rows.join("\n")}"
+  "{plain_header}\n{rows.join("\n")}"
 }
 
 test "estimate prints the whole report" with scenarios {
@@ -133,7 +273,7 @@ test "estimate prints the whole report" with scenarios {
     Stock                    1,001
 
     """
-  with_tool(() => {
+  with_three_fish(() => {
     write_file("seen", uniform_shoal())
     write_file("rig", plain_rig_json.replace(`"near_m"`, `"scale_error_percent": 1, "near_m"`))
     expect run_command("{estimate_command} --classes 2,2.5") == CommandResult { stdout: expected }
@@ -142,7 +282,7 @@ test "estimate prints the whole report" with scenarios {
 
 test "the biomass is printed to the nearest kilogram" with scenarios {
   (stock, kg) = each((3, 6), (4, 9))  // 6.48 and 8.64 kg
-  with_tool(() => {
+  with_three_fish(() => {
     write_file("seen", uniform_shoal())
     expect run_command("{estimate_command} --stock {stock}").stdout
       .contains("Biomass        {kg} kg (95% interval {kg} to {kg})\n")
@@ -150,9 +290,9 @@ test "the biomass is printed to the nearest kilogram" with scenarios {
 }
 
 test "a track's name can't send commands to the terminal" with scenarios {
-  with_tool(() => {
+  with_three_fish(() => {
     escape = Char(u8(27))
-    write_file("seen", seen.replace("b,1", "b{escape}[2J,1"))
+    write_file("seen", three_fish.replace("b,1", "b{escape}[2J,1"))
     listed = run_command("lengths seen --rig rig").stdout
     expect listed.ends_with("[2J,50.0,1\n") and not listed.contains("{escape}")
   })
@@ -175,7 +315,7 @@ test "a withheld estimate says why, and prints no weight of the pen" with scenar
       "the figures are too large to be real, so check the samples and the stock count",
     ),
   )
-  with_tool(() => {
+  with_three_fish(() => {
     write_file("weighed", "length_cm,weight_kg\n70,3.43\n80,5.12\n100,10\n")
     outcome = run_command("{estimate_command} {options}")
     expect (outcome.exit_code, outcome.stderr) == (1, "penweight: no biomass: {why}\n")
@@ -189,7 +329,7 @@ test "a withheld estimate says why, and prints no weight of the pen" with scenar
 // its 1.25 kg against 2.16 kg is 32.9% of the biomass.
 test "--max-extrapolated moves its limit, up or down" with scenarios {
   command = "{estimate_command} --min-fish 2 --max-outside 50"
-  with_tool(() => {
+  with_three_fish(() => {
     write_file("weighed", "length_cm,weight_kg\n60,2.16\n70,3.43\n80,5.12\n")
     for limit in [34, 100] {
       expect run_command("{command} --max-extrapolated {limit}").stdout.contains("Biomass")
@@ -204,7 +344,7 @@ test "--max-extrapolated moves its limit, up or down" with scenarios {
 }
 
 test "a share that's just over its limit isn't printed as the limit itself" with scenarios {
-  with_tool(() => {
+  with_three_fish(() => {
     write_file("weighed", "length_cm,weight_kg\n60,2.16\n70,3.43\n80,9.5\n")
     expect run_command("{estimate_command} --min-fish 2 --max-outside 50").stderr
       .starts_with("penweight: no biomass: 25.1% of it")
@@ -212,17 +352,17 @@ test "a share that's just over its limit isn't printed as the limit itself" with
 }
 
 test "a hand-weighed fish that wouldn't fit in view brings a warning" with scenarios {
-  with_tool(() => {
+  with_three_fish(() => {
     outcome = run_command("{estimate_command} --min-fish 2")
     expect outcome.exit_code == 0 and not outcome.stdout.contains("Warning")
-    write_file("weighed", weighed + "160,40.96\n")
+    write_file("weighed", weighed_50_to_80 + "160,40.96\n")
     expect run_command("{estimate_command} --min-fish 2").stdout
       .contains("these figures may be low")
   })
 }
 
 test "bad samples, stock counts and classes are refused" with scenarios {
-  with_tool(() => {
+  with_three_fish(() => {
     for option in [
       "--stock 0", "--min-fish 1", "--classes 3,2", "--classes 2,2", "--classes 0,1", "--classes x",
     ] {
@@ -244,7 +384,7 @@ test "a typing slip in the samples is refused, with its line" with scenarios {
     ("76.4,6.08 6.84,3.62 61.6,2.80", "line 3 has a fish of 6.84 cm and 3.62 kg"),
   )
   why = "whose condition factor is outside 0.5 to 2.5, so check for centimeters and kilograms"
-  with_tool(() => {
+  with_three_fish(() => {
     write_file("weighed", "length_cm,weight_kg\n{rows.replace(" ", "\n")}")
     expect run_command("{estimate_command} --min-fish 2 --max-outside 100 --max-extrapolated 100")
       == refusal("weighed: {place}, {why}")
@@ -252,7 +392,7 @@ test "a typing slip in the samples is refused, with its line" with scenarios {
 }
 
 test "condition factors of exactly 0.5 and 2.5 are accepted" with scenarios {
-  with_tool(() => {
+  with_three_fish(() => {
     write_file("weighed", "length_cm,weight_kg\n50,0.625\n70,4.2\n100,25\n")
     outcome = run_command(estimate_command)
     expect outcome.exit_code == 1 and outcome.stderr.contains("--min-fish")
@@ -260,33 +400,8 @@ test "condition factors of exactly 0.5 and 2.5 are accepted" with scenarios {
   })
 }
 
-const wide_camera = `{"width": 2000, "height": 1200, "fx": 1000, "fy": 1000, "cx": 1000, "cy": 600}`
-
-// A meter from this rig, a pixel is a millimeter.
-const roomy_rig = """
-  \{"left": {wide_camera}, "right": {wide_camera}, "translation_m": [-0.2, 0, 0], "near_m": 0.6, "far_m": 2}
-  """
-
-const roomy_header = "track,frame,left_nose_x,left_nose_y,right_nose_x,right_nose_y,"
-  + "left_tail_x,left_tail_y,right_tail_x,right_tail_y,left_mid_x,left_mid_y,right_mid_x,right_mid_y"
-
-fn roomy_row(track: Str, mm: F64, frame: Int = 1, mid: Str = "1100,600,900,600") -> Text {
-  (nose, tail) = (1100.0 + mm / 2.0, 1100.0 - mm / 2.0)
-  "{track},{frame},{nose},600,{nose - 200.0},600,{tail},600,{tail - 200.0},600,{mid}"
-}
-
-// The longest hand-weighed fish is 80.0 cm.
-fn write_roomy_survey(rows: [Text]) {
-  write_file("rig", roomy_rig)
-  write_file("seen", "{roomy_header}\n{rows.join("\n")}")
-  write_file("weighed", "length_cm,weight_kg\n55,2.05\n60,2.6\n68,3.9\n74,4.8\n80,6.3\n")
-}
-
-fn thirty_fish() -> List<Text> {
-  List.filled_by(30, n => roomy_row("f{n + 1}", F64(580 + 7 * n)))
-}
-
-const thirty_command = "{estimate_command} --stock 50000 --min-fish 30 --classes 3,4,5"
+// The longest hand-weighed fish is 80.0 cm, so this one is a giant by a millimeter.
+const thirty_and_a_giant = thirty_fish + [roomy_row("shadow7", 1001.0)]
 
 const giant_summary = """
   Sightings      31 used, 0 rejected
@@ -302,8 +417,7 @@ test "one false giant withholds the biomass, however lax the other limits are" w
   options = each("", "--max-outside 100 --max-extrapolated 100")
   why = "10.9% of it would come from giants, which is over 2% (--max-giants), "
     + "so check the footage of: shadow7 (100.1 cm)"
-  with_tool(() => {
-    write_roomy_survey(thirty_fish() + [roomy_row("shadow7", 1001.0)])
+  with_recording(thirty_and_a_giant, () => {
     expect run_command("{thirty_command} {options}") == CommandResult {
       exit_code: 1,
       stdout: giant_summary,
@@ -334,13 +448,11 @@ test "a fish that's just a quarter longer than the longest hand-weighed isn't a 
     Stock                 50,000
 
     """
-  with_tool(() => {
-    write_roomy_survey(thirty_fish() + [roomy_row("shadow7", 1000.0)])
+  with_recording(thirty_fish + [roomy_row("shadow7", 1000.0)], () => {
     expect run_command(thirty_command) == CommandResult { stdout: expected }
   })
 }
 
-// The figures are those that the program gave before it knew of giants.
 test "within --max-giants, a giant is listed and counts like any other fish" with scenarios {
   figures = """
     Mean weight    4.288 kg (95% interval 3.599 to 5.110)
@@ -356,8 +468,7 @@ test "within --max-giants, a giant is listed and counts like any other fish" wit
     Stock                 50,000
 
     """
-  with_tool(() => {
-    write_roomy_survey(thirty_fish() + [roomy_row("shadow7", 1001.0)])
+  with_recording(thirty_and_a_giant, () => {
     expect run_command("lengths seen --rig rig").stdout.ends_with("\nshadow7,100.1,1\n")
     for limit in [11, 20, 100] {
       expect run_command("{thirty_command} --max-giants {limit}")
@@ -378,8 +489,7 @@ test "within --max-giants, a giant is listed and counts like any other fish" wit
 
 test "the other three limits come before the one on giants" with scenarios {
   (option, limit) = each(("--min-fish", 32), ("--max-outside", 3), ("--max-extrapolated", 10))
-  with_tool(() => {
-    write_roomy_survey(thirty_fish() + [roomy_row("shadow7", 1001.0)])
+  with_recording(thirty_and_a_giant, () => {
     outcome = run_command("{thirty_command} {option} {limit}")
     expect (outcome.exit_code, outcome.stdout) == (1, giant_summary)
     expect outcome.stderr.ends_with("({option})\n")
@@ -393,10 +503,8 @@ test "ten giants are named, longest first and then by name, and the rest are cou
   (others, ending) = each((7, ""), (8, ", and 1 more"), (20, ", and 13 more"))
   named = "g0 (120.1 cm), a (120.0 cm), b (120.0 cm), c (120.0 cm), g1 (119.1 cm), "
     + "g2 (118.1 cm), g3 (117.1 cm), g4 (116.1 cm), g5 (115.1 cm), g6 (114.1 cm)"
-  rows =
-    thirty_fish() + longest + List.filled_by(others, n => roomy_row("g{n}", F64(1201 - 10 * n)))
-  with_tool(() => {
-    write_roomy_survey(each(rows, rows.reversed()))
+  rows = thirty_fish + longest + List.filled_by(others, n => roomy_row("g{n}", F64(1201 - 10 * n)))
+  with_recording(each(rows, rows.reversed()), () => {
     outcome = run_command("{thirty_command} --max-outside 100 --max-extrapolated 100")
     expect outcome.stdout.contains("giants among them: {3 + others}\n")
     expect outcome.stderr.ends_with("footage of: {named}{ending}\n")
@@ -404,9 +512,8 @@ test "ten giants are named, longest first and then by name, and the rest are cou
 }
 
 test "a giant's name can't send commands to the terminal" with scenarios {
-  with_tool(() => {
-    escape = Char(u8(27))
-    write_roomy_survey(thirty_fish() + [roomy_row("b{escape}[2J", 1001.0)])
+  escape = Char(u8(27))
+  with_recording(thirty_fish + [roomy_row("b{escape}[2J", 1001.0)], () => {
     reason = run_command(thirty_command).stderr
     expect reason.ends_with("[2J (100.1 cm)\n") and not reason.contains("{escape}")
   })
@@ -421,59 +528,20 @@ test "both commands count each fish with no mid-body point in its used frames" w
                    not checked for a bend (no mid-body point): 3
 
     """
-  with_tool(() => {
-    write_roomy_survey([
-      roomy_row("a", 600.0, 1, ",,,"),
-      roomy_row("a", 600.0, 2, ",,,"),
-      roomy_row("b", 700.0, 1, ",,,"),
-      roomy_row("b", 700.0, 2),
-      roomy_row("c", 650.0, 1, ",,,"),
-      roomy_row("d", 750.0, 1, ",,,"),
-      roomy_row("d", 750.0, 2, "1100,690,900,690"),
-      roomy_row("e", 660.0),
-    ])
+  rows = [
+    roomy_row("a", 600.0, 1, ",,,"),
+    roomy_row("a", 600.0, 2, ",,,"),
+    roomy_row("b", 700.0, 1, ",,,"),
+    roomy_row("b", 700.0, 2),
+    roomy_row("c", 650.0, 1, ",,,"),
+    roomy_row("d", 750.0, 1, ",,,"),
+    roomy_row("d", 750.0, 2, "1100,690,900,690"),
+    roomy_row("e", 660.0),
+  ]
+  with_recording(rows, () => {
     expect run_command("lengths seen --rig rig").stderr == summary
     expect run_command(estimate_command).stdout.starts_with("{summary}Hand-weighed")
   })
-}
-
-fn recording(lengths_mm: [Int]) -> Text {
-  rows = List.filled_by(lengths_mm.size, at => roomy_row("f{at + 1}", F64(lengths_mm[at])))
-  "{roomy_header}\n{rows.join("\n")}\n"
-}
-
-const january = recording([
-  682, 602, 626, 662, 614, 648, 656, 620, 604, 656, 684, 628, 638, 708, 630, 632, 734, 596, 678,
-  580, 630, 702,
-])
-
-const february = recording([
-  726, 730, 682, 654, 642, 682, 644, 630, 686, 684, 700, 648, 680, 678, 628, 698, 692, 764, 688,
-  674, 724, 686, 712, 668,
-])
-
-const steady = "--sea 10,10,10,10,10,10,10,10,10,10,10,10"
-const seasonal = "--sea 6,5,5.5,6,9,12,14,15,13,11,9,7"
-const pen_options = "--rig rig --samples weighed --stock 1000 --min-fish 20 --classes 3,4,5"
-
-// `rows` is the list of surveys, with spaces between its rows.
-fn with_surveys(rows: Str, scene: fn()) {
-  with_tool(() => {
-    write_file("rig", roomy_rig)
-    write_file(
-      "weighed",
-      "length_cm,weight_kg\n54,1.95\n60,2.6\n66,3.6\n72,4.45\n78,5.85\n84,7.1\n",
-    )
-    write_file("surveys", "date,sightings\n{rows.replace(" ", "\n")}\n")
-    write_file("jan", january)
-    write_file("feb", february)
-    write_file("short", recording([700, 660, 694, 754]))
-    scene()
-  })
-}
-
-fn forecast_on(date: Str, options: Str = steady) -> CommandResult {
-  run_command("forecast surveys --on {date} {pen_options} {options}")
 }
 
 const two_surveys = """
@@ -507,29 +575,6 @@ test "forecast prints the whole report" with scenarios {
   })
 }
 
-const pen7_options = "{seasonal} {pen_options} --stock 1501 --classes 4,4.5,5,6"
-
-fn with_pen7(scene: fn()) {
-  with_surveys("", () => {
-    write_file("rig", roomy_rig.replace(`"near_m"`, `"scale_error_percent": 1, "near_m"`))
-    write_file(
-      "pen7/surveys",
-      "date,sightings\n2028-02-21,am\n2027-12-20,dec\n2028-01-17,jan\n2028-02-21,pm\n",
-    )
-    write_file("pen7/dec", recording([
-      742, 636, 674, 666, 690, 610, 646, 634, 622, 630, 642, 650, 628, 674, 640, 550, 702, 646, 634,
-      670, 668,
-    ]))
-    write_file("pen7/jan", recording([
-      684, 724, 648, 714, 670, 670, 746, 686, 678, 706, 720, 678, 700, 646, 668, 664, 634, 628, 624,
-      672, 674, 668,
-    ]))
-    write_file("pen7/am", recording([702, 716, 684, 712, 732, 714, 754, 670, 702, 676, 672, 694]))
-    write_file("pen7/pm", recording([658, 660, 724, 620, 694, 622, 738, 708, 748, 682, 714]))
-    scene()
-  })
-}
-
 test "recordings are found beside their list, and pooled by date" with scenarios {
   expected = """
     Surveys        2027-12-20: 21 fish, 3.402 kg (95% interval 3.117 to 3.713)
@@ -550,35 +595,9 @@ test "recordings are found beside their list, and pooled by date" with scenarios
     Stock                 1,501
 
     """
-  with_pen7(() => {
-    expect run_command("forecast pen7/surveys --on 2028-04-10 {pen7_options}")
+  with_pooled_surveys(() => {
+    expect run_command("forecast pen/surveys --on 2028-04-10 {pooled_options}")
       == CommandResult { stdout: expected }
-  })
-}
-
-fn with_old_and_withheld_surveys(scene: fn()) {
-  with_surveys("2027-03-02,a 2027-03-03,b 2027-04-20,c 2027-06-01,d 2027-06-08,e", () => {
-    write_file("a", recording([
-      570, 628, 610, 604, 654, 622, 610, 684, 602, 576, 572, 602, 644, 650, 660, 684, 680, 644, 668,
-      644,
-    ]))
-    write_file("b", recording([
-      616, 674, 592, 558, 630, 644, 636, 640, 618, 602, 596, 616, 610, 656, 646, 580, 648, 622, 662,
-      676, 644,
-    ]))
-    write_file("c", recording([692, 684, 602, 582, 646]))
-    write_file("d", recording([
-      696, 688, 688, 670, 696, 690, 728, 654, 780, 576, 692, 722, 682, 662, 688, 716, 734, 634, 698,
-      666, 728, 670,
-    ]))
-    write_file(
-      "e",
-      recording([
-        674, 730, 666, 718, 656, 728, 698, 750, 730, 702, 690, 716, 698, 670, 722, 616, 698, 774,
-        718, 652, 738, 706, 680, 680, 704, 730, 696, 762, 678,
-      ]) + roomy_row("shadow", 1100.0),
-    )
-    scene()
   })
 }
 
@@ -635,10 +654,6 @@ test "one good survey gives no forecast" with scenarios {
   })
 }
 
-// Other fish, which are just as long as January's.
-const january_again =
-  "{roomy_header}\n{january.lines()[1..].reversed().map(row => "g{row[1..]}").join("\n")}\n"
-
 test "equal means give no forecast" with scenarios {
   expected = """
     Surveys        2027-01-04: 22 fish, 3.341 kg (95% interval 3.065 to 3.641)
@@ -646,7 +661,7 @@ test "equal means give no forecast" with scenarios {
 
     """
   with_surveys("2027-01-04,jan 2027-02-01,feb", () => {
-    write_file("feb", january_again)
+    write_recording("feb", january_again)
     expect forecast_on("2027-02-15", seasonal) == CommandResult {
       exit_code: 1,
       stdout: expected,
@@ -659,16 +674,16 @@ test "a copied recording is refused, whatever its name and date" with scenarios 
   (date, name) = (each("2027-02-01", "2026-01-01"), each("copy", "feb", "./feb"))
   why = "{name} has the same sightings as an earlier row's feb, so its fish would count twice"
   with_surveys("2027-01-04,jan 2027-02-01,feb {date},{name}", () => {
-    write_file("copy", february)
+    write_recording("copy", february)
     expect forecast_on("2027-02-15") == refusal("surveys: line 4: {why}")
   })
 }
 
 test "a copy is refused though it was saved another way" with scenarios {
-  rows = january.lines()[1..12]
+  rows = january[..11]
   saved = List.filled_by(11, at => "{at + 1},{rows[10 - at].replace(",600", ",600.0")}\r\n")
   with_surveys("2027-01-04,jan 2027-02-01,feb 2027-01-04,saved", () => {
-    write_file("jan", "{roomy_header}\n{rows.join("\n")}\n")
+    write_recording("jan", rows)
     write_file("saved", "row,{roomy_header}\r\n{saved.join("")}")
     outcome = forecast_on("2027-03-01")
     expect (outcome.exit_code, outcome.stdout) == (2, "")
@@ -679,7 +694,7 @@ test "a copy is refused though it was saved another way" with scenarios {
 test "a copy with its rows reversed is refused, with or without a target" with scenarios {
   why = "feb has the same sightings as an earlier row's jan, so its fish would count twice"
   with_surveys("2027-01-04,jan 2027-02-01,feb", () => {
-    write_file("feb", "{roomy_header}\n{january.lines()[1..].reversed().join("\n")}\n")
+    write_recording("feb", january.reversed())
     expect forecast_on("2027-02-15", each(seasonal, "{seasonal} --target 3"))
       == refusal("surveys: line 3: {why}")
   })
@@ -688,7 +703,7 @@ test "a copy with its rows reversed is refused, with or without a target" with s
 test "a recording with no sightings is never a copy" with scenarios {
   second = each("murky1", "murky2")
   with_surveys("2027-01-04,jan 2027-01-11,murky1 2027-01-18,{second} 2027-02-01,feb", () => {
-    for name in ["murky1", "murky2"] { write_file(name, "{roomy_header}\n") }
+    for name in ["murky1", "murky2"] { write_recording(name, []) }
     outcome = forecast_on("2027-03-01")
     expect outcome.exit_code == 0
     expect outcome.stdout.contains(
@@ -785,7 +800,7 @@ test "the first bad row is the one that's named, whatever is wrong with each" wi
 
 test "a bad recording's fault follows the line that lists it" with scenarios {
   with_surveys("2027-01-04,jan 2027-02-01,feb", () => {
-    write_file("feb", february.replace("f3,", "f1,"))
+    write_recording("feb", february.map(row => row.replace("f3,", "f1,")))
     expect forecast_on("2027-03-01")
       == refusal("surveys: line 3: feb: line 4 has the same track and frame as line 2")
   })
@@ -813,7 +828,7 @@ test "a bad sea, date or samples file is refused before any survey is listed" wi
 }
 
 test "a list that's missing, or isn't text, is refused" with scenarios {
-  with_surveys("", () => {
+  with_roomy_rig(weighed_54_to_84, () => {
     expect run_command("forecast nope --on 2027-03-01 {steady} {pen_options}")
       == refusal("nope: no such file or folder")
     write_file("surveys", [u8(255)])
@@ -845,14 +860,17 @@ test "each survey is measured and judged by estimate's options" with scenarios {
     roomy_row("c", 700.0, 1, "1100,635,900,635"),
   ]
   with_surveys("2027-02-01,feb", () => {
-    write_file("feb", february + rows.join("\n"))
+    write_recording("feb", february + rows)
     expect forecast_on("2027-02-01", "{steady} {option}").stdout.contains("2027-02-01: {listed}")
   })
 }
 
+// The longest of these would never fit in view.
+const weighed_to_400 = "length_cm,weight_kg\n50,1.25\n60,2.16\n400,640\n"
+
 test "a forecast's warning follows its uncertainty" with scenarios {
   with_surveys("2027-01-04,jan 2027-02-01,feb", () => {
-    write_file("weighed", "length_cm,weight_kg\n50,1.25\n60,2.16\n400,640\n")
+    write_file("weighed", weighed_to_400)
     expect forecast_on("2027-03-01").stdout.contains(
       "not included\nWarning        the longest fish hardly ever fit in view, so these figures may be low\n\n"
     )
@@ -912,8 +930,8 @@ test "a target is compared with the line, to the gram" with scenarios {
     ("4.297", "4.297 kg on 2028-03-05"),
     ("4.15", "4.15 kg already by 2028-02-21"),
   )
-  with_pen7(() => {
-    expect_target("forecast pen7/surveys --on 2028-03-20 {pen7_options}", kg, verdict)
+  with_pooled_surveys(() => {
+    expect_target("forecast pen/surveys --on 2028-03-20 {pooled_options}", kg, verdict)
   })
 }
 
@@ -927,7 +945,7 @@ test "a target's days are counted from the latest good survey, not a withheld on
 test "with no forecast there's no target line, even for a weight that's reached" with scenarios {
   (latest, date) = each(("short", "2027-02-15"), ("feb", "2027-03-02"), ("level", "2027-02-15"))
   with_surveys("2027-01-04,jan 2027-02-01,{latest}", () => {
-    write_file("level", january_again)
+    write_recording("level", january_again)
     without = forecast_on(date, seasonal)
     expect without.exit_code == 1
     expect forecast_on(date, "{seasonal} --target 3") == without
@@ -945,7 +963,7 @@ test "a target that isn't one weight above 0, in whole grams, is bad input" with
 
 test "only forecast takes a target" with scenarios {
   command = each(estimate_command, "lengths seen --rig rig")
-  with_tool(() => {
+  with_three_fish(() => {
     outcome = run_command("{command} --target 5")
     expect (outcome.exit_code, outcome.stdout) == (2, "")
     expect outcome.stderr.contains("--target")
@@ -957,7 +975,7 @@ fn with_weekly_surveys(shortest_mm: [Int], scene: fn()) {
   dates = ["01-04", "01-11", "01-18", "01-25", "02-01", "02-08", "02-15"]
   with_surveys(List.filled_by(shortest_mm.size, at => "2027-{dates[at]},w{at}").join(" "), () => {
     for at, mm in shortest_mm {
-      write_file("w{at}", recording(List.filled_by(21, n => mm + 3 * n)))
+      write_recording("w{at}", shoal(List.filled_by(21, n => mm + 3 * n)))
     }
 
     scene()
@@ -1044,8 +1062,7 @@ test "a fish that's under half as long as the shortest hand-weighed is left out"
 
     """
   small = [roomy_row("lump1", 274.0), roomy_row("lump2", 200.0), roomy_row("runt1", 275.0)]
-  with_tool(() => {
-    write_roomy_survey(thirty_fish() + small)
+  with_recording(thirty_fish + small, () => {
     expect run_command(thirty_command) == CommandResult { stdout: expected }
     expect run_command("lengths seen --rig rig").stdout.contains("\nlump1,27.4,1\nlump2,20.0,1\n")
   })
@@ -1063,16 +1080,14 @@ test "fish that are too small don't count towards --min-fish, whose reason says 
     """
   why = "fewer than 30 fish were measured (--min-fish), "
     + "after leaving out 2 as too small to be salmon"
-  with_tool(() => {
-    write_roomy_survey(thirty_fish()[..29] + [roomy_row("lump1", 180.0), roomy_row("lump2", 200.0)])
+  with_recording(thirty_fish[..29] + [roomy_row("lump1", 180.0), roomy_row("lump2", 200.0)], () => {
     expect run_command(thirty_command)
       == CommandResult { exit_code: 1, stdout: summary, stderr: "penweight: no biomass: {why}\n" }
   })
 }
 
 test "the count of fish that are too small follows that of the giants" with scenarios {
-  with_tool(() => {
-    write_roomy_survey(thirty_fish() + [roomy_row("lump", 200.0), roomy_row("shadow7", 1001.0)])
+  with_recording(thirty_fish + [roomy_row("lump", 200.0), roomy_row("shadow7", 1001.0)], () => {
     expect run_command(thirty_command).stdout
       .contains("giants among them: 1\n               too small to be salmon, and left out: 1\n")
   })
@@ -1081,21 +1096,14 @@ test "the count of fish that are too small follows that of the giants" with scen
 test "fish that are too small change nothing in a forecast, or in its list" with scenarios {
   with_surveys("2027-01-04,jan 2027-02-01,feb", () => {
     without = forecast_on("2027-03-01")
-    write_file("feb", "{february}{roomy_row("lump1", 150.0)}\n{roomy_row("lump2", 220.0)}")
+    write_recording("feb", february + [roomy_row("lump1", 150.0), roomy_row("lump2", 220.0)])
     expect forecast_on("2027-03-01") == without
   })
 }
 
 // The cameras are 12 cm apart and see to 3 m, and the marks are off by a couple of pixels.
 const unsteady: [u8] = embed "../test/unsteady.csv"
-
-fn with_unsteady_marks(rows: Str, scene: fn()) {
-  with_surveys(rows, () => {
-    write_file("rig", roomy_rig.replace("-0.2", "-0.12").replace(`"far_m": 2`, `"far_m": 3`))
-    write_file("seen", unsteady)
-    scene()
-  })
-}
+const unsteady_rig = roomy_rig.replace("-0.2", "-0.12").replace(`"far_m": 2`, `"far_m": 3`)
 
 test "unsteady marks on distant fish bring a warning" with scenarios {
   expected = """
@@ -1122,7 +1130,8 @@ test "unsteady marks on distant fish bring a warning" with scenarios {
     Stock                 50,000
 
     """
-  with_unsteady_marks("", () => {
+  with_files(unsteady_rig, weighed_54_to_84, () => {
+    write_file("seen", unsteady)
     expect run_command(thirty_command) == CommandResult { stdout: expected }
   })
 }
@@ -1131,22 +1140,21 @@ const marks_warning =
   "Warning        the marks are too unsteady at this distance, so these figures may be high\n"
 
 // The right camera marks each nose 8 pixels low, and each tail 8 pixels high.
-fn shaken(steady_recording: Str) -> Text {
-  rows = steady_recording.lines()[1..].map(row => {
+fn shaken(rows: [Text]) -> List<Text> {
+  rows.map(row => {
     var cells = row.split(',').map(cell => "{cell}")
     (cells[5], cells[9]) = ("608", "592")
     cells.join(",")
   })
-
-  "{roomy_header}\n{rows.join("\n")}\n"
 }
 
 test "a forecast warns of the marks if a used survey does, but not an old or a withheld one"
     with scenarios {
-  name = each("old", "jan", "feb", "short")
+  (name, rows) =
+    each(("old", january_again), ("jan", january), ("feb", february), ("short", four_fish))
   with_surveys("2026-10-01,old 2027-01-04,jan 2027-02-01,feb 2027-02-08,short", () => {
-    write_file("old", january_again)
-    write_file(name, shaken(read_file(name) else panic("it was written")))
+    write_recording("old", january_again)
+    write_recording(name, shaken(rows))
     outcome = forecast_on("2027-03-01")
     expect outcome.exit_code == 0
     expect outcome.stdout.contains(marks_warning) == (name is "jan" | "feb")
@@ -1158,8 +1166,8 @@ test "the warnings come in order: the longest fish, the marks, and the line" wit
     + "Warning        the longest fish hardly ever fit in view, so these figures may be low\n"
     + marks_warning
   with_weekly_surveys([610, 620, 630, 640, 650, 660, 614], () => {
-    write_file("weighed", "length_cm,weight_kg\n50,1.25\n60,2.16\n400,640\n")
-    write_file("w0", shaken(january))
+    write_file("weighed", weighed_to_400)
+    write_recording("w0", shaken(january))
     expect run_command("estimate w0 {pen_options}").stdout.contains("{both}\n")
     expect forecast_on("2027-02-22").stdout
       .contains("{both}Warning        the latest survey is off")
@@ -1167,9 +1175,9 @@ test "the warnings come in order: the longest fish, the marks, and the line" wit
 }
 
 test "unsteady marks on fish that are too small bring no warning" with scenarios {
-  with_surveys("", () => {
-    lumps = shaken(recording([150, 200])).lines()[1..].map(row => "lump {row}")
-    write_file("seen", january + lumps.join("\n"))
+  lumps = shaken([roomy_row("lump1", 150.0), roomy_row("lump2", 200.0)])
+  with_roomy_rig(weighed_54_to_84, () => {
+    write_recording("seen", january + lumps)
     outcome = run_command("estimate seen {pen_options}")
     expect outcome.exit_code == 0 and outcome.stdout.contains("and left out: 2\n")
     expect not outcome.stdout.contains("Warning")
