@@ -12,7 +12,7 @@ fn refusal(message: Str) -> CommandResult {
   CommandResult { exit_code: 2, stderr: "penweight: {message}\n" }
 }
 
-const estimate_command = "estimate seen --rig rig --samples weighed --stock 1001"
+pub const estimate_command = "estimate seen --rig rig --samples weighed --stock 1001"
 
 // The hand-weighed fish, named for their range in centimeters.
 const weighed_50_to_80 = "length_cm,weight_kg\n50,1.25\n60,2.16\n80,5.12\n"
@@ -21,12 +21,12 @@ const weighed_54_to_84 = "length_cm,weight_kg\n54,1.95\n60,2.6\n66,3.6\n72,4.45\
 
 // The plain rig, whose sightings have no mid-body points.
 
-const plain_header = "track,frame,left_nose_x,left_nose_y,left_tail_x,left_tail_y,"
+pub const plain_header = "track,frame,left_nose_x,left_nose_y,left_tail_x,left_tail_y,"
   + "right_nose_x,right_nose_y,right_tail_x,right_tail_y"
 
 // Fish a is 60 cm long, and is bent in its third frame. Fish b is 50 cm long. Fish c is turned by
 // 34 degrees.
-const three_fish = """
+pub const three_fish = """
   {plain_header}
   a,1,1000,400,400,400,800,400,200,400
   b,1,900,300,400,300,700,300,200,300
@@ -35,7 +35,7 @@ const three_fish = """
   c,3,900,400,600,400,700,400,350,400
   """
 
-fn with_three_fish(scene: fn()) {
+pub fn with_three_fish(scene: fn()) {
   with_files(plain_rig_json, weighed_50_to_80, () => {
     write_file("seen", three_fish)
     scene()
@@ -54,7 +54,7 @@ const roomy_rig = """
 const roomy_header = "track,frame,left_nose_x,left_nose_y,right_nose_x,right_nose_y,"
   + "left_tail_x,left_tail_y,right_tail_x,right_tail_y,left_mid_x,left_mid_y,right_mid_x,right_mid_y"
 
-fn roomy_row(track: Str, mm: F64, frame: Int = 1, mid: Str = "1100,600,900,600") -> Text {
+pub fn roomy_row(track: Str, mm: F64, frame: Int = 1, mid: Str = "1100,600,900,600") -> Text {
   (nose, tail) = (1100.0 + mm / 2.0, 1100.0 - mm / 2.0)
   "{track},{frame},{nose},600,{nose - 200.0},600,{tail},600,{tail - 200.0},600,{mid}"
 }
@@ -64,7 +64,7 @@ fn shoal(lengths_mm: [Int]) -> List<Text> {
   List.filled_by(lengths_mm.size, at => roomy_row("f{at + 1}", F64(lengths_mm[at])))
 }
 
-fn write_recording(name: Str, rows: [Text]) {
+pub fn write_recording(name: Str, rows: [Text]) {
   write_file(name, "{roomy_header}\n{rows.join("\n")}\n")
 }
 
@@ -72,10 +72,10 @@ fn with_roomy_rig(samples: Str, scene: fn()) { with_files(roomy_rig, samples, sc
 
 // One recording, for `estimate` or `lengths`.
 
-const thirty_fish = shoal(List.filled_by(30, n => 580 + 7 * n))
-const thirty_command = "{estimate_command} --stock 50000 --min-fish 30 --classes 3,4,5"
+pub const thirty_fish = shoal(List.filled_by(30, n => 580 + 7 * n))
+pub const thirty_command = "{estimate_command} --stock 50000 --min-fish 30 --classes 3,4,5"
 
-fn with_recording(rows: [Text], scene: fn()) {
+pub fn with_recording(rows: [Text], scene: fn()) {
   with_roomy_rig(weighed_55_to_80, () => {
     write_recording("seen", rows)
     scene()
@@ -92,7 +92,7 @@ const january = shoal([
 // Other fish, which are just as long as January's.
 const january_again = january.reversed().map(row => "g{row[1..]}")
 
-const february = shoal([
+pub const february = shoal([
   726, 730, 682, 654, 642, 682, 644, 630, 686, 684, 700, 648, 680, 678, 628, 698, 692, 764, 688,
   674, 724, 686, 712, 668,
 ])
@@ -106,7 +106,7 @@ const pen_options = "--rig rig --samples weighed --stock 1000 --min-fish 20 --cl
 
 // `rows` is the list, with spaces between its rows. It may name `jan`, `feb` and `short`, or
 // recordings that the scene writes.
-fn with_surveys(rows: Str, scene: fn()) {
+pub fn with_surveys(rows: Str, scene: fn()) {
   with_roomy_rig(weighed_54_to_84, () => {
     write_file("surveys", "date,sightings\n{rows.replace(" ", "\n")}\n")
     write_recording("jan", january)
@@ -116,7 +116,7 @@ fn with_surveys(rows: Str, scene: fn()) {
   })
 }
 
-fn forecast_on(date: Str, options: Str = steady) -> CommandResult {
+pub fn forecast_on(date: Str, options: Str = steady) -> CommandResult {
   run_command("forecast surveys --on {date} {pen_options} {options}")
 }
 
@@ -171,70 +171,6 @@ fn with_old_and_withheld_surveys(scene: fn()) {
   })
 }
 
-test "lengths lists each fish once, and accounts for every sighting" with scenarios {
-  summary = """
-    Sightings      3 used, 2 rejected
-                   badly angled: 1
-                   bent: 1
-    Fish measured  2
-                   not checked for a bend (no mid-body point): 2
-
-    """
-  with_three_fish(() => {
-    expect run_command("lengths seen --rig rig")
-      == CommandResult { stdout: "track,length_cm,frames\na,60.0,2\nb,50.0,1\n", stderr: summary }
-    expect run_command("lengths seen --rig rig --max-angle 35 --max-shortfall 11").stdout
-      == "track,length_cm,frames\na,60.0,3\nb,50.0,1\nc,36.1,1\n"
-  })
-}
-
-// Each fish is 60 cm long, and is named for its flaw: a bulge in percent, or a mismatch in pixels.
-const flawed = """
-  {plain_header},left_mid_x,left_mid_y,right_mid_x,right_mid_y
-  bulge 7.5,1,1000,400,400,400,800,400,200,400,700,445,500,445
-  bulge 8.5,1,1000,400,400,400,800,400,200,400,700,451,500,451
-  mismatch 4.5,1,1000,400,400,400,800,409,200,400,,,,
-  mismatch 5.5,1,1000,400,400,400,800,411,200,400,,,,
-  """
-
-test "--max-bend and --max-mismatch each move their own limit, up or down" with scenarios {
-  (options, kept) = each(
-    ("", "bulge 7.5, mismatch 4.5"),
-    ("--max-bend 9", "bulge 7.5, bulge 8.5, mismatch 4.5"),
-    ("--max-bend 7", "mismatch 4.5"),
-    ("--max-mismatch 5.6", "bulge 7.5, mismatch 4.5, mismatch 5.5"),
-    ("--max-mismatch 4.4", "bulge 7.5"),
-  )
-  with_three_fish(() => {
-    write_file("seen", flawed)
-    listed = run_command("lengths seen --rig rig {options}").stdout
-    expect listed.lines()[1..].map(row => row.cut(',').0).join(", ") == kept
-    summary = run_command("{estimate_command} {options}").stdout
-    expect summary.contains("Fish measured  {kept.split(',').count()}\n")
-  })
-}
-
-test "a wide lens behind a flat port measures a fish in the corner of its frame" with scenarios {
-  camera = `{"width": 1920, "height": 1080, "fx": 900, "fy": 900, "cx": 960, "cy": 540, `
-    + `"k1": 0.4, "k2": 0.3, "k3": 0.3}`
-  wide_rig = """
-    \{"left": {camera}, "right": {camera}, "translation_m": [-0.2, 0, 0], "near_m": 0.5, "far_m": 1.5}
-    """
-
-  // Both fish are 60 cm long, and a meter away.
-  marks = """
-    {plain_header}
-    center,1,1346.2,540.0,777.0,540.0,1143.0,540.0,573.8,540.0
-    corner,1,1881.4,923.9,1072.9,822.3,1520.3,863.2,885.0,821.2
-    """
-  with_three_fish(() => {
-    write_file("rig", wide_rig)
-    write_file("seen", marks)
-    expect run_command("lengths seen --rig rig").stdout
-      == "track,length_cm,frames\ncenter,60.0,1\ncorner,60.0,1\n"
-  })
-}
-
 test "bad input is refused, with its file and place" with scenarios {
   with_three_fish(() => {
     expect run_command("lengths nope --rig rig") == refusal("nope: no such file or folder")
@@ -243,111 +179,6 @@ test "bad input is refused, with its file and place" with scenarios {
       == refusal("twice: line 4 has the same track and frame as line 2")
     expect run_command("lengths seen --rig rig --max-angle 91").exit_code == 2
     expect run_command("lengths seen --rig seen").exit_code == 2
-  })
-}
-
-// A hundred fish of 60 cm.
-fn uniform_shoal() -> Text {
-  rows = List.filled_by(100, n => "{n},1,1000,400,400,400,800,400,200,400")
-  "{plain_header}\n{rows.join("\n")}"
-}
-
-test "estimate prints the whole report" with scenarios {
-  expected = """
-    Sightings      100 used, 0 rejected
-    Fish measured  100
-                   not checked for a bend (no mid-body point): 100
-    Hand-weighed   3 fish, 50.0 to 80.0 cm
-                   measured fish outside that range: 0
-    Weight curve   kg = 10.000 * meters^3.000, with 0.0% scatter
-
-    Mean weight    2.160 kg (95% interval 2.096 to 2.225)
-                   2.160 kg before correcting for fish that didn't fit
-    Biomass        2,162 kg (95% interval 2,098 to 2,227)
-    Uncertainty    sampling 0.0%, curve 0.0%, calibration 3.0%
-
-    Size class        Share   Fish  95% interval
-    under 2 kg         0.0%      0       0 to 37
-    2 to 2.5 kg      100.0%  1,001  964 to 1,001
-    2.5 kg and over    0.0%      0       0 to 37
-    Stock                    1,001
-
-    """
-  with_three_fish(() => {
-    write_file("seen", uniform_shoal())
-    write_file("rig", plain_rig_json.replace(`"near_m"`, `"scale_error_percent": 1, "near_m"`))
-    expect run_command("{estimate_command} --classes 2,2.5") == CommandResult { stdout: expected }
-  })
-}
-
-test "the biomass is printed to the nearest kilogram" with scenarios {
-  (stock, kg) = each((3, 6), (4, 9))  // 6.48 and 8.64 kg
-  with_three_fish(() => {
-    write_file("seen", uniform_shoal())
-    expect run_command("{estimate_command} --stock {stock}").stdout
-      .contains("Biomass        {kg} kg (95% interval {kg} to {kg})\n")
-  })
-}
-
-test "a track's name can't send commands to the terminal" with scenarios {
-  with_three_fish(() => {
-    escape = Char(u8(27))
-    write_file("seen", three_fish.replace("b,1", "b{escape}[2J,1"))
-    listed = run_command("lengths seen --rig rig").stdout
-    expect listed.ends_with("[2J,50.0,1\n") and not listed.contains("{escape}")
-  })
-}
-
-test "a withheld estimate says why, and prints no weight of the pen" with scenarios {
-  (options, why) = each(
-    ("", "fewer than 100 fish were measured (--min-fish)"),
-    ("--min-fish 2", "over 10% of the fish are outside the hand-weighed range (--max-outside)"),
-    (
-      "--min-fish 2 --max-outside 100",
-      "100.0% of it would come from fish outside the hand-weighed range, which is over 25% (--max-extrapolated)",
-    ),
-    (
-      "--min-fish 2 --max-outside 99",
-      "over 99% of the fish are outside the hand-weighed range (--max-outside)",
-    ),
-    (
-      "--min-fish 2 --max-outside 100 --max-extrapolated 100 --stock {Int.max_value()}",
-      "the figures are too large to be real, so check the samples and the stock count",
-    ),
-  )
-  with_three_fish(() => {
-    write_file("weighed", "length_cm,weight_kg\n70,3.43\n80,5.12\n100,10\n")
-    outcome = run_command("{estimate_command} {options}")
-    expect (outcome.exit_code, outcome.stderr) == (1, "penweight: no biomass: {why}\n")
-    expect outcome.stdout.ends_with(
-      "range: 2\nWeight curve   kg = 10.000 * meters^3.000, with 0.0% scatter\n"
-    )
-  })
-}
-
-// Fish b is outside the range. By hand, the rig has room 0.4817 for it and 0.4074 for fish a, so
-// its 1.25 kg against 2.16 kg is 32.9% of the biomass.
-test "--max-extrapolated moves its limit, up or down" with scenarios {
-  command = "{estimate_command} --min-fish 2 --max-outside 50"
-  with_three_fish(() => {
-    write_file("weighed", "length_cm,weight_kg\n60,2.16\n70,3.43\n80,5.12\n")
-    for limit in [34, 100] {
-      expect run_command("{command} --max-extrapolated {limit}").stdout.contains("Biomass")
-    }
-
-    for limit in [0, 32] {
-      outcome = run_command("{command} --max-extrapolated {limit}")
-      expect outcome.exit_code == 1 and not outcome.stdout.contains("Biomass")
-      expect outcome.stderr.ends_with("which is over {limit}% (--max-extrapolated)\n")
-    }
-  })
-}
-
-test "a share that's just over its limit isn't printed as the limit itself" with scenarios {
-  with_three_fish(() => {
-    write_file("weighed", "length_cm,weight_kg\n60,2.16\n70,3.43\n80,9.5\n")
-    expect run_command("{estimate_command} --min-fish 2 --max-outside 50").stderr
-      .starts_with("penweight: no biomass: 25.1% of it")
   })
 }
 
@@ -397,150 +228,6 @@ test "condition factors of exactly 0.5 and 2.5 are accepted" with scenarios {
     outcome = run_command(estimate_command)
     expect outcome.exit_code == 1 and outcome.stderr.contains("--min-fish")
     expect outcome.stdout.ends_with("kg = 26.056 * meters^5.319, with 9.3% scatter\n")
-  })
-}
-
-// The longest hand-weighed fish is 80.0 cm, so this one is a giant by a millimeter.
-const thirty_and_a_giant = thirty_fish + [roomy_row("shadow7", 1001.0)]
-
-const giant_summary = """
-  Sightings      31 used, 0 rejected
-  Fish measured  31
-  Hand-weighed   5 fish, 55.0 to 80.0 cm
-                 measured fish outside that range: 1
-                 giants among them: 1
-  Weight curve   kg = 12.095 * meters^2.982, with 2.2% scatter
-
-  """
-
-test "one false giant withholds the biomass, however lax the other limits are" with scenarios {
-  options = each("", "--max-outside 100 --max-extrapolated 100")
-  why = "10.9% of it would come from giants, which is over 2% (--max-giants), "
-    + "so check the footage of: shadow7 (100.1 cm)"
-  with_recording(thirty_and_a_giant, () => {
-    expect run_command("{thirty_command} {options}") == CommandResult {
-      exit_code: 1,
-      stdout: giant_summary,
-      stderr: "penweight: no biomass: {why}\n",
-    }
-  })
-}
-
-test "a fish that's just a quarter longer than the longest hand-weighed isn't a giant"
-    with scenarios {
-  expected = """
-    Sightings      31 used, 0 rejected
-    Fish measured  31
-    Hand-weighed   5 fish, 55.0 to 80.0 cm
-                   measured fish outside that range: 1
-    Weight curve   kg = 12.095 * meters^2.982, with 2.2% scatter
-
-    Mean weight    4.287 kg (95% interval 3.600 to 5.105)
-                   4.208 kg before correcting for fish that didn't fit
-    Biomass        214,350 kg (95% interval 180,000 to 255,250)
-    Uncertainty    sampling 17.1%, curve 3.6%, calibration not included
-
-    Size class     Share    Fish     95% interval
-    under 3 kg     22.0%  11,010  5,256 to 19,769
-    3 to 4 kg      28.7%  14,353  7,810 to 23,219
-    4 to 5 kg      25.0%  12,494  6,436 to 21,279
-    5 kg and over  24.3%  12,143  5,806 to 21,167
-    Stock                 50,000
-
-    """
-  with_recording(thirty_fish + [roomy_row("shadow7", 1000.0)], () => {
-    expect run_command(thirty_command) == CommandResult { stdout: expected }
-  })
-}
-
-test "within --max-giants, a giant is listed and counts like any other fish" with scenarios {
-  figures = """
-    Mean weight    4.288 kg (95% interval 3.599 to 5.110)
-                   4.209 kg before correcting for fish that didn't fit
-    Biomass        214,400 kg (95% interval 179,950 to 255,500)
-    Uncertainty    sampling 17.1%, curve 3.6%, calibration not included
-
-    Size class     Share    Fish     95% interval
-    under 3 kg     22.0%  11,010  5,256 to 19,769
-    3 to 4 kg      28.7%  14,352  7,809 to 23,218
-    4 to 5 kg      25.0%  12,494  6,436 to 21,279
-    5 kg and over  24.3%  12,144  5,806 to 21,168
-    Stock                 50,000
-
-    """
-  with_recording(thirty_and_a_giant, () => {
-    expect run_command("lengths seen --rig rig").stdout.ends_with("\nshadow7,100.1,1\n")
-    for limit in [11, 20, 100] {
-      expect run_command("{thirty_command} --max-giants {limit}")
-        == CommandResult { stdout: "{giant_summary}\n{figures}" }
-    }
-
-    for limit in [0, 10] {
-      outcome = run_command("{thirty_command} --max-giants {limit}")
-      expect (outcome.exit_code, outcome.stdout) == (1, giant_summary)
-      expect outcome.stderr.contains("which is over {limit}% (--max-giants)")
-    }
-
-    for limit in ["-1", "101", "2.5"] {
-      expect run_command("{thirty_command} --max-giants {limit}").exit_code == 2
-    }
-  })
-}
-
-test "the other three limits come before the one on giants" with scenarios {
-  (option, limit) = each(("--min-fish", 32), ("--max-outside", 3), ("--max-extrapolated", 10))
-  with_recording(thirty_and_a_giant, () => {
-    outcome = run_command("{thirty_command} {option} {limit}")
-    expect (outcome.exit_code, outcome.stdout) == (1, giant_summary)
-    expect outcome.stderr.ends_with("({option})\n")
-  })
-}
-
-test "ten giants are named, longest first and then by name, and the rest are counted"
-    with scenarios {
-  // The first three are all 120.0 cm.
-  longest = [roomy_row("c", 1200.4), roomy_row("a", 1199.6), roomy_row("b", 1200.0)]
-  (others, ending) = each((7, ""), (8, ", and 1 more"), (20, ", and 13 more"))
-  named = "g0 (120.1 cm), a (120.0 cm), b (120.0 cm), c (120.0 cm), g1 (119.1 cm), "
-    + "g2 (118.1 cm), g3 (117.1 cm), g4 (116.1 cm), g5 (115.1 cm), g6 (114.1 cm)"
-  rows = thirty_fish + longest + List.filled_by(others, n => roomy_row("g{n}", F64(1201 - 10 * n)))
-  with_recording(each(rows, rows.reversed()), () => {
-    outcome = run_command("{thirty_command} --max-outside 100 --max-extrapolated 100")
-    expect outcome.stdout.contains("giants among them: {3 + others}\n")
-    expect outcome.stderr.ends_with("footage of: {named}{ending}\n")
-  })
-}
-
-test "a giant's name can't send commands to the terminal" with scenarios {
-  escape = Char(u8(27))
-  with_recording(thirty_fish + [roomy_row("b{escape}[2J", 1001.0)], () => {
-    reason = run_command(thirty_command).stderr
-    expect reason.ends_with("[2J (100.1 cm)\n") and not reason.contains("{escape}")
-  })
-}
-
-// Fish b has a mid-body point in one of its frames. Fish d's only one is in a frame that's bent.
-test "both commands count each fish with no mid-body point in its used frames" with scenarios {
-  summary = """
-    Sightings      7 used, 1 rejected
-                   bent: 1
-    Fish measured  5
-                   not checked for a bend (no mid-body point): 3
-
-    """
-  rows = [
-    roomy_row("a", 600.0, 1, ",,,"),
-    roomy_row("a", 600.0, 2, ",,,"),
-    roomy_row("b", 700.0, 1, ",,,"),
-    roomy_row("b", 700.0, 2),
-    roomy_row("c", 650.0, 1, ",,,"),
-    roomy_row("d", 750.0, 1, ",,,"),
-    roomy_row("d", 750.0, 2, "1100,690,900,690"),
-    roomy_row("e", 660.0),
-  ]
-  with_recording(rows, () => {
-    expect run_command("lengths seen --rig rig").stderr == summary
-    expect run_command(estimate_command).stdout.starts_with("{summary}Hand-weighed")
   })
 }
 
@@ -1035,69 +722,6 @@ test "a dip that leaves the line inside the latest interval brings no warning" w
     """
   with_weekly_surveys([610, 625, 640, 636], () => {
     expect forecast_on("2027-02-01", "{steady} --target 6") == CommandResult { stdout: expected }
-  })
-}
-
-// The shortest hand-weighed fish is 55.0 cm.
-test "a fish that's under half as long as the shortest hand-weighed is left out" with scenarios {
-  expected = """
-    Sightings      33 used, 0 rejected
-    Fish measured  33
-    Hand-weighed   5 fish, 55.0 to 80.0 cm
-                   measured fish outside that range: 3
-                   too small to be salmon, and left out: 2
-    Weight curve   kg = 12.095 * meters^2.982, with 2.2% scatter
-
-    Mean weight    3.877 kg (95% interval 3.450 to 4.357)
-                   3.826 kg before correcting for fish that didn't fit
-    Biomass        193,850 kg (95% interval 172,500 to 217,850)
-    Uncertainty    sampling 11.2%, curve 3.3%, calibration not included
-
-    Size class     Share    Fish     95% interval
-    under 3 kg     25.0%  12,483  6,312 to 21,347
-    3 to 4 kg      29.0%  14,523  7,937 to 23,394
-    4 to 5 kg      25.3%  12,641  6,540 to 21,436
-    5 kg and over  20.7%  10,353  4,497 to 19,247
-    Stock                 50,000
-
-    """
-  small = [roomy_row("lump1", 274.0), roomy_row("lump2", 200.0), roomy_row("runt1", 275.0)]
-  with_recording(thirty_fish + small, () => {
-    expect run_command(thirty_command) == CommandResult { stdout: expected }
-    expect run_command("lengths seen --rig rig").stdout.contains("\nlump1,27.4,1\nlump2,20.0,1\n")
-  })
-}
-
-test "fish that are too small don't count towards --min-fish, whose reason says so" with scenarios {
-  summary = """
-    Sightings      31 used, 0 rejected
-    Fish measured  31
-    Hand-weighed   5 fish, 55.0 to 80.0 cm
-                   measured fish outside that range: 2
-                   too small to be salmon, and left out: 2
-    Weight curve   kg = 12.095 * meters^2.982, with 2.2% scatter
-
-    """
-  why = "fewer than 30 fish were measured (--min-fish), "
-    + "after leaving out 2 as too small to be salmon"
-  with_recording(thirty_fish[..29] + [roomy_row("lump1", 180.0), roomy_row("lump2", 200.0)], () => {
-    expect run_command(thirty_command)
-      == CommandResult { exit_code: 1, stdout: summary, stderr: "penweight: no biomass: {why}\n" }
-  })
-}
-
-test "the count of fish that are too small follows that of the giants" with scenarios {
-  with_recording(thirty_fish + [roomy_row("lump", 200.0), roomy_row("shadow7", 1001.0)], () => {
-    expect run_command(thirty_command).stdout
-      .contains("giants among them: 1\n               too small to be salmon, and left out: 1\n")
-  })
-}
-
-test "fish that are too small change nothing in a forecast, or in its list" with scenarios {
-  with_surveys("2027-01-04,jan 2027-02-01,feb", () => {
-    without = forecast_on("2027-03-01")
-    write_recording("feb", february + [roomy_row("lump1", 150.0), roomy_row("lump2", 220.0)])
-    expect forecast_on("2027-03-01") == without
   })
 }
 
