@@ -4,20 +4,22 @@ import server/scenarios { CommandResult, run_command, write_file }
 import ./fixtures { plain_rig_json }
 
 // Runs `scene` on a machine that has the files `rig` and `weighed`.
-fn with_files(rig_json: Str, samples: Str, scene: fn()) {
+pub fn with_files(rig_json: Str, samples: Str, scene: fn()) {
   scenarios.run(main, autostart: false, files: [("rig", rig_json), ("weighed", samples)], scene)
 }
 
-fn refusal(message: Str) -> CommandResult {
+pub fn refusal(message: Str) -> CommandResult {
   CommandResult { exit_code: 2, stderr: "penweight: {message}\n" }
 }
 
 pub const estimate_command = "estimate seen --rig rig --samples weighed --stock 1001"
 
 // The hand-weighed fish, named for their range in centimeters.
-const weighed_50_to_80 = "length_cm,weight_kg\n50,1.25\n60,2.16\n80,5.12\n"
+pub const weighed_50_to_80 = "length_cm,weight_kg\n50,1.25\n60,2.16\n80,5.12\n"
 const weighed_55_to_80 = "length_cm,weight_kg\n55,2.05\n60,2.6\n68,3.9\n74,4.8\n80,6.3\n"
-const weighed_54_to_84 = "length_cm,weight_kg\n54,1.95\n60,2.6\n66,3.6\n72,4.45\n78,5.85\n84,7.1\n"
+
+pub const weighed_54_to_84 =
+  "length_cm,weight_kg\n54,1.95\n60,2.6\n66,3.6\n72,4.45\n78,5.85\n84,7.1\n"
 
 // The plain rig, whose sightings have no mid-body points.
 
@@ -47,7 +49,7 @@ pub fn with_three_fish(scene: fn()) {
 const wide_camera = `{"width": 2000, "height": 1200, "fx": 1000, "fy": 1000, "cx": 1000, "cy": 600}`
 
 // A meter from this rig, a pixel is a millimeter.
-const roomy_rig = """
+pub const roomy_rig = """
   \{"left": {wide_camera}, "right": {wide_camera}, "translation_m": [-0.2, 0, 0], "near_m": 0.6, "far_m": 2}
   """
 
@@ -60,7 +62,7 @@ pub fn roomy_row(track: Str, mm: F64, frame: Int = 1, mid: Str = "1100,600,900,6
 }
 
 // A row for each length, with the tracks f1, f2 and so on.
-fn shoal(lengths_mm: [Int]) -> List<Text> {
+pub fn shoal(lengths_mm: [Int]) -> List<Text> {
   List.filled_by(lengths_mm.size, at => roomy_row("f{at + 1}", F64(lengths_mm[at])))
 }
 
@@ -68,7 +70,7 @@ pub fn write_recording(name: Str, rows: [Text]) {
   write_file(name, "{roomy_header}\n{rows.join("\n")}\n")
 }
 
-fn with_roomy_rig(samples: Str, scene: fn()) { with_files(roomy_rig, samples, scene) }
+pub fn with_roomy_rig(samples: Str, scene: fn()) { with_files(roomy_rig, samples, scene) }
 
 // One recording, for `estimate` or `lengths`.
 
@@ -84,13 +86,13 @@ pub fn with_recording(rows: [Text], scene: fn()) {
 
 // A list of surveys, for `forecast`.
 
-const january = shoal([
+pub const january = shoal([
   682, 602, 626, 662, 614, 648, 656, 620, 604, 656, 684, 628, 638, 708, 630, 632, 734, 596, 678,
   580, 630, 702,
 ])
 
 // Other fish, which are just as long as January's.
-const january_again = january.reversed().map(row => "g{row[1..]}")
+pub const january_again = january.reversed().map(row => "g{row[1..]}")
 
 pub const february = shoal([
   726, 730, 682, 654, 642, 682, 644, 630, 686, 684, 700, 648, 680, 678, 628, 698, 692, 764, 688,
@@ -98,11 +100,11 @@ pub const february = shoal([
 ])
 
 // Too few for a survey.
-const four_fish = shoal([700, 660, 694, 754])
+pub const four_fish = shoal([700, 660, 694, 754])
 
-const steady = "--sea 10,10,10,10,10,10,10,10,10,10,10,10"
+pub const steady = "--sea 10,10,10,10,10,10,10,10,10,10,10,10"
 const seasonal = "--sea 6,5,5.5,6,9,12,14,15,13,11,9,7"
-const pen_options = "--rig rig --samples weighed --stock 1000 --min-fish 20 --classes 3,4,5"
+pub const pen_options = "--rig rig --samples weighed --stock 1000 --min-fish 20 --classes 3,4,5"
 
 // `rows` is the list, with spaces between its rows. It may name `jan`, `feb` and `short`, or
 // recordings that the scene writes.
@@ -168,66 +170,6 @@ fn with_old_and_withheld_surveys(scene: fn()) {
       ]) + [roomy_row("shadow", 1100.0)],
     )
     scene()
-  })
-}
-
-test "bad input is refused, with its file and place" with scenarios {
-  with_three_fish(() => {
-    expect run_command("lengths nope --rig rig") == refusal("nope: no such file or folder")
-    write_file("twice", three_fish.replace("a,2", "a,1"))
-    expect run_command("lengths twice --rig rig")
-      == refusal("twice: line 4 has the same track and frame as line 2")
-    expect run_command("lengths seen --rig rig --max-angle 91").exit_code == 2
-    expect run_command("lengths seen --rig seen").exit_code == 2
-  })
-}
-
-test "a hand-weighed fish that wouldn't fit in view brings a warning" with scenarios {
-  with_three_fish(() => {
-    outcome = run_command("{estimate_command} --min-fish 2")
-    expect outcome.exit_code == 0 and not outcome.stdout.contains("Warning")
-    write_file("weighed", weighed_50_to_80 + "160,40.96\n")
-    expect run_command("{estimate_command} --min-fish 2").stdout
-      .contains("these figures may be low")
-  })
-}
-
-test "bad samples, stock counts and classes are refused" with scenarios {
-  with_three_fish(() => {
-    for option in [
-      "--stock 0", "--min-fish 1", "--classes 3,2", "--classes 2,2", "--classes 0,1", "--classes x",
-    ] {
-      expect run_command("{estimate_command} {option}").exit_code == 2
-    }
-
-    write_file("weighed", "length_cm,weight_kg\n70,3.43\n")
-    expect run_command(estimate_command)
-      == refusal("weighed: at least 3 hand-weighed fish are needed")
-  })
-}
-
-test "a typing slip in the samples is refused, with its line" with scenarios {
-  (rows, place) = each(
-    ("55,2.05 60,2.6 68,39 74,4.8 80,6.3", "line 4 has a fish of 68 cm and 39 kg"),
-    ("55,2.05 6.0,2.6 68,3.9 74,4.8 80,6.3", "line 3 has a fish of 6 cm and 2.6 kg"),
-    ("55,2050 60,2600 68,3900 74,4800 80,6300", "line 2 has a fish of 55 cm and 2050 kg"),
-    ("76.4,6.08 68.4,362 61.6,2.80", "line 3 has a fish of 68.4 cm and 362 kg"),
-    ("76.4,6.08 6.84,3.62 61.6,2.80", "line 3 has a fish of 6.84 cm and 3.62 kg"),
-  )
-  why = "whose condition factor is outside 0.5 to 2.5, so check for centimeters and kilograms"
-  with_three_fish(() => {
-    write_file("weighed", "length_cm,weight_kg\n{rows.replace(" ", "\n")}")
-    expect run_command("{estimate_command} --min-fish 2 --max-outside 100 --max-extrapolated 100")
-      == refusal("weighed: {place}, {why}")
-  })
-}
-
-test "condition factors of exactly 0.5 and 2.5 are accepted" with scenarios {
-  with_three_fish(() => {
-    write_file("weighed", "length_cm,weight_kg\n50,0.625\n70,4.2\n100,25\n")
-    outcome = run_command(estimate_command)
-    expect outcome.exit_code == 1 and outcome.stderr.contains("--min-fish")
-    expect outcome.stdout.ends_with("kg = 26.056 * meters^5.319, with 9.3% scatter\n")
   })
 }
 
@@ -464,65 +406,6 @@ test "a recording is refused just if an earlier one has its rows, however each w
   })
 }
 
-test "an impossible date is refused, with its line" with scenarios {
-  with_surveys("2027-01-04,jan 2027-02-29,feb", () => {
-    expect forecast_on("2027-03-15")
-      == refusal("surveys: date: must be a date, such as 2026-01-02, on line 3")
-  })
-}
-
-test "the first bad row is the one that's named, whatever is wrong with each" with scenarios {
-  faults = [
-    "2027-02-30,feb", "2027-02-01,nope", "2027-02-01,weighed", "2027-02-01,jan", "2027-02-01",
-  ]
-  (first, second) = (each(faults), each(faults))
-  with_surveys("2027-01-04,jan {first} 2027-01-11,short {second}", () => {
-    outcome = forecast_on("2027-01-01")
-    expect (outcome.exit_code, outcome.stdout) == (2, "")
-    expect outcome.stderr.lines() is [only]
-      and only.contains("line 3")
-      and not only.contains("line 5")
-  })
-}
-
-test "a bad recording's fault follows the line that lists it" with scenarios {
-  with_surveys("2027-01-04,jan 2027-02-01,feb", () => {
-    write_recording("feb", february.map(row => row.replace("f3,", "f1,")))
-    expect forecast_on("2027-03-01")
-      == refusal("surveys: line 3: feb: line 4 has the same track and frame as line 2")
-  })
-}
-
-test "a bad sea, date or samples file is refused before any survey is listed" with scenarios {
-  with_surveys("2027-02-08,short 2027-01-04,jan 2027-02-01,feb", () => {
-    for option in [
-      "--sea 10",
-      "{steady},10",
-      steady.replace(" 10", " 0"),
-      steady.replace(" 10", " 25.1"),
-      "--on 2027-02-29",
-      "--on 2027-3-1",
-      "--samples jan",
-    ] {
-      outcome = forecast_on("2027-03-01", "{steady} {option}")
-      expect (outcome.exit_code, outcome.stdout) == (2, "")
-    }
-
-    expect forecast_on("2027-02-07")
-      == refusal("--on is before the latest survey, which is on 2027-02-08")
-    expect forecast_on("2027-02-08").exit_code == 0
-  })
-}
-
-test "a list that's missing, or isn't text, is refused" with scenarios {
-  with_roomy_rig(weighed_54_to_84, () => {
-    expect run_command("forecast nope --on 2027-03-01 {steady} {pen_options}")
-      == refusal("nope: no such file or folder")
-    write_file("surveys", [u8(255)])
-    expect forecast_on("2027-03-01") == refusal("surveys: it isn't UTF-8 text")
-  })
-}
-
 test "a list with no rows gives no forecast" with scenarios {
   with_surveys("", () => {
     expect forecast_on("2027-03-01") == CommandResult {
@@ -549,18 +432,6 @@ test "each survey is measured and judged by estimate's options" with scenarios {
   with_surveys("2027-02-01,feb", () => {
     write_recording("feb", february + rows)
     expect forecast_on("2027-02-01", "{steady} {option}").stdout.contains("2027-02-01: {listed}")
-  })
-}
-
-// The longest of these would never fit in view.
-const weighed_to_400 = "length_cm,weight_kg\n50,1.25\n60,2.16\n400,640\n"
-
-test "a forecast's warning follows its uncertainty" with scenarios {
-  with_surveys("2027-01-04,jan 2027-02-01,feb", () => {
-    write_file("weighed", weighed_to_400)
-    expect forecast_on("2027-03-01").stdout.contains(
-      "not included\nWarning        the longest fish hardly ever fit in view, so these figures may be low\n\n"
-    )
   })
 }
 
@@ -654,156 +525,5 @@ test "only forecast takes a target" with scenarios {
     outcome = run_command("{command} --target 5")
     expect (outcome.exit_code, outcome.stdout) == (2, "")
     expect outcome.stderr.contains("--target")
-  })
-}
-
-// A survey each week from January 4, of 21 fish that are 3 mm apart.
-fn with_weekly_surveys(shortest_mm: [Int], scene: fn()) {
-  dates = ["01-04", "01-11", "01-18", "01-25", "02-01", "02-08", "02-15"]
-  with_surveys(List.filled_by(shortest_mm.size, at => "2027-{dates[at]},w{at}").join(" "), () => {
-    for at, mm in shortest_mm {
-      write_recording("w{at}", shoal(List.filled_by(21, n => mm + 3 * n)))
-    }
-
-    scene()
-  })
-}
-
-test "a forecast warns of a grading that its latest survey measured" with scenarios {
-  expected = """
-    Surveys        2027-01-04: 21 fish, 3.216 kg (95% interval 3.070 to 3.370)
-                   2027-01-11: 21 fish, 3.367 kg (95% interval 3.216 to 3.525)
-                   2027-01-18: 21 fish, 3.522 kg (95% interval 3.367 to 3.684)
-                   2027-01-25: 21 fish, 3.682 kg (95% interval 3.522 to 3.848)
-                   2027-02-01: 21 fish, 3.846 kg (95% interval 3.681 to 4.018)
-                   2027-02-08: 21 fish, 4.015 kg (95% interval 3.845 to 4.193)
-                   2027-02-15: 21 fish, 3.276 kg (95% interval 3.128 to 3.431)
-
-    Forecast       2027-02-22, from 7 surveys
-    Mean weight    3.813 kg (95% interval 3.663 to 3.969)
-    Biomass        3,813 kg (95% interval 3,663 to 3,969)
-    Uncertainty    sampling 3.1%, curve 2.5%, calibration not included
-    Warning        the latest survey is off the line, so if the pen was graded, drop the surveys before that
-
-    Size class     Share   Fish
-    under 3 kg      0.0%      0
-    3 to 4 kg      67.5%    675
-    4 to 5 kg      32.5%    325
-    5 kg and over   0.0%      0
-    Stock                 1,000
-
-    """
-  with_weekly_surveys([610, 620, 630, 640, 650, 660, 614], () => {
-    expect forecast_on("2027-02-22") == CommandResult { stdout: expected }
-  })
-}
-
-test "a dip that leaves the line inside the latest interval brings no warning" with scenarios {
-  expected = """
-    Surveys        2027-01-04: 21 fish, 3.216 kg (95% interval 3.070 to 3.370)
-                   2027-01-11: 21 fish, 3.444 kg (95% interval 3.291 to 3.604)
-                   2027-01-18: 21 fish, 3.682 kg (95% interval 3.522 to 3.848)
-                   2027-01-25: 21 fish, 3.617 kg (95% interval 3.460 to 3.782)
-
-    Forecast       2027-02-01, from 4 surveys
-    Mean weight    3.863 kg (95% interval 3.671 to 4.065)
-    Biomass        3,863 kg (95% interval 3,671 to 4,065)
-    Uncertainty    sampling 4.5%, curve 2.4%, calibration not included
-
-    Size class     Share   Fish
-    under 3 kg      0.0%      0
-    3 to 4 kg      63.3%    633
-    4 to 5 kg      36.7%    367
-    5 kg and over   0.0%      0
-    Stock                 1,000
-
-    Target         6 kg not reached by 2027-02-15, the last date allowed
-
-    """
-  with_weekly_surveys([610, 625, 640, 636], () => {
-    expect forecast_on("2027-02-01", "{steady} --target 6") == CommandResult { stdout: expected }
-  })
-}
-
-// The cameras are 12 cm apart and see to 3 m, and the marks are off by a couple of pixels.
-const unsteady: [u8] = embed "../test/unsteady.csv"
-const unsteady_rig = roomy_rig.replace("-0.2", "-0.12").replace(`"far_m": 2`, `"far_m": 3`)
-
-test "unsteady marks on distant fish bring a warning" with scenarios {
-  expected = """
-    Sightings      33 used, 127 rejected
-                   too near or too far: 1
-                   badly angled: 11
-                   bent: 115
-    Fish measured  33
-    Hand-weighed   6 fish, 54.0 to 84.0 cm
-                   measured fish outside that range: 0
-    Weight curve   kg = 11.983 * meters^2.954, with 2.1% scatter
-
-    Mean weight    3.888 kg (95% interval 3.509 to 4.307)
-                   3.859 kg before correcting for fish that didn't fit
-    Biomass        194,400 kg (95% interval 175,450 to 215,350)
-    Uncertainty    sampling 10.0%, curve 2.4%, calibration not included
-    Warning        the marks are too unsteady at this distance, so these figures may be high
-
-    Size class     Share    Fish      95% interval
-    under 3 kg     19.9%   9,951   4,694 to 18,277
-    3 to 4 kg      45.0%  22,495  14,667 to 30,842
-    4 to 5 kg      17.3%   8,675   3,977 to 16,757
-    5 kg and over  17.8%   8,879   4,095 to 16,999
-    Stock                 50,000
-
-    """
-  with_files(unsteady_rig, weighed_54_to_84, () => {
-    write_file("seen", unsteady)
-    expect run_command(thirty_command) == CommandResult { stdout: expected }
-  })
-}
-
-const marks_warning =
-  "Warning        the marks are too unsteady at this distance, so these figures may be high\n"
-
-// The right camera marks each nose 8 pixels low, and each tail 8 pixels high.
-fn shaken(rows: [Text]) -> List<Text> {
-  rows.map(row => {
-    var cells = row.split(',').map(cell => "{cell}")
-    (cells[5], cells[9]) = ("608", "592")
-    cells.join(",")
-  })
-}
-
-test "a forecast warns of the marks if a used survey does, but not an old or a withheld one"
-    with scenarios {
-  (name, rows) =
-    each(("old", january_again), ("jan", january), ("feb", february), ("short", four_fish))
-  with_surveys("2026-10-01,old 2027-01-04,jan 2027-02-01,feb 2027-02-08,short", () => {
-    write_recording("old", january_again)
-    write_recording(name, shaken(rows))
-    outcome = forecast_on("2027-03-01")
-    expect outcome.exit_code == 0
-    expect outcome.stdout.contains(marks_warning) == (name is "jan" | "feb")
-  })
-}
-
-test "the warnings come in order: the longest fish, the marks, and the line" with scenarios {
-  both = "not included\n"
-    + "Warning        the longest fish hardly ever fit in view, so these figures may be low\n"
-    + marks_warning
-  with_weekly_surveys([610, 620, 630, 640, 650, 660, 614], () => {
-    write_file("weighed", weighed_to_400)
-    write_recording("w0", shaken(january))
-    expect run_command("estimate w0 {pen_options}").stdout.contains("{both}\n")
-    expect forecast_on("2027-02-22").stdout
-      .contains("{both}Warning        the latest survey is off")
-  })
-}
-
-test "unsteady marks on fish that are too small bring no warning" with scenarios {
-  lumps = shaken([roomy_row("lump1", 150.0), roomy_row("lump2", 200.0)])
-  with_roomy_rig(weighed_54_to_84, () => {
-    write_recording("seen", january + lumps)
-    outcome = run_command("estimate seen {pen_options}")
-    expect outcome.exit_code == 0 and outcome.stdout.contains("and left out: 2\n")
-    expect not outcome.stdout.contains("Warning")
   })
 }
