@@ -1,8 +1,8 @@
 // Options and files that are refused with exit code 2. Copied recordings have their own file.
 import server/scenarios { run_command, write_file }
 import ../main {
-  estimate_command, february, forecast_on, pen_options, refusal, steady, three_fish,
-  weighed_54_to_84, with_roomy_rig, with_surveys, with_three_fish, write_recording,
+  shoal, with_recording, estimate_command, february, forecast_on, pen_options, refusal, steady,
+  three_fish, weighed_54_to_84, with_roomy_rig, with_surveys, with_three_fish, write_recording,
 }
 
 test "bad input is refused, with its file and place" with scenarios {
@@ -52,6 +52,25 @@ test "condition factors of exactly 0.5 and 2.5 are accepted" with scenarios {
     outcome = run_command(estimate_command)
     expect outcome.exit_code == 1 and outcome.stderr.contains("--min-fish")
     expect outcome.stdout.ends_with("kg = 26.056 * meters^5.319, with 9.3% scatter\n")
+  })
+}
+
+test "a row of spaces is refused in the samples, though a row of empty cells isn't" with scenarios {
+  with_recording(shoal([600, 620]), () => {
+    write_file("weighed", "length_cm,weight_kg\n55,2.05\n,\n60,2.6\n , \n68,3.9\n")
+    outcome = run_command(estimate_command)
+    expect (outcome.exit_code, outcome.stdout) == (2, "") and outcome.stderr.contains("line 5")
+  })
+}
+
+test "a row of spaces is skipped in a list and in a recording, but counts as a line"
+    with scenarios {
+  with_roomy_rig(weighed_54_to_84, () => {
+    write_file("surveys", "date,sightings\n2027-01-04,a\n , \n2027-01-11,b\n2027-02-30,a\n")
+    write_recording("a", shoal([600, 620]))
+    write_recording("b", shoal([640, 660]) + [" ,".repeat(13) + " "] + shoal([700]))
+    expect forecast_on("2027-02-01")
+      == refusal("surveys: line 4: b: line 5 has the same track and frame as line 2")
   })
 }
 

@@ -1,7 +1,9 @@
 // The report that `estimate` prints, and the limits that withhold it. Giants have their own file.
 import server/scenarios { CommandResult, run_command, write_file }
 import ../fixtures { plain_rig_json }
-import ../main { estimate_command, plain_header, with_three_fish }
+import ../main {
+  shoal, thirty_command, with_recording, estimate_command, plain_header, with_three_fish,
+}
 
 // A hundred fish of 60 cm.
 fn uniform_shoal() -> Text {
@@ -34,6 +36,46 @@ test "estimate prints the whole report" with scenarios {
     write_file("seen", uniform_shoal())
     write_file("rig", plain_rig_json.replace(`"near_m"`, `"scale_error_percent": 1, "near_m"`))
     expect run_command("{estimate_command} --classes 2,2.5") == CommandResult { stdout: expected }
+  })
+}
+
+// Each fish is followed for one, two or three frames, at 40 cm a frame.
+fn slow_video() -> List<Text> {
+  var rows = List<Text>()
+  for n in 0..24 {
+    for frame in 1..=1 + n % 3 {
+      (middle, half) = (F64(300 + 400 * frame), F64(580 + 9 * n) / 2.0)
+      marks = [middle + half, middle - half, middle].map(x => "{x},600,{x - 200.0},600")
+      rows.push("f{n + 1},{frame},{marks.join(",")}")
+    }
+  }
+
+  rows
+}
+
+test "fish that are followed through slow video count once each" with scenarios {
+  expected = """
+    Sightings      48 used, 0 rejected
+    Fish measured  24
+    Hand-weighed   5 fish, 55.0 to 80.0 cm
+                   measured fish outside that range: 0
+    Weight curve   kg = 12.095 * meters^2.982, with 2.2% scatter
+
+    Mean weight    4.010 kg (95% interval 3.558 to 4.520)
+                   3.984 kg before correcting for fish that didn't fit
+    Biomass        200,500 kg (95% interval 177,900 to 226,000)
+    Uncertainty    sampling 11.5%, curve 3.3%, calibration not included
+
+    Size class     Share    Fish     95% interval
+    under 3 kg     22.9%  11,456  5,074 to 21,495
+    3 to 4 kg      29.1%  14,539  7,322 to 24,615
+    4 to 5 kg      25.1%  12,566  5,940 to 22,590
+    5 kg and over  22.9%  11,439  4,816 to 21,635
+    Stock                 50,000
+
+    """
+  with_recording(slow_video(), () => {
+    expect run_command("{thirty_command} --min-fish 20") == CommandResult { stdout: expected }
   })
 }
 
@@ -70,6 +112,27 @@ test "a withheld estimate says why, and prints no weight of the pen" with scenar
     expect outcome.stdout.ends_with(
       "range: 2\nWeight curve   kg = 10.000 * meters^3.000, with 0.0% scatter\n"
     )
+  })
+}
+
+test "a few fish outside the range withhold the biomass, by their number or by their weight"
+    with scenarios {
+  (rows, outside, limit) = each(
+    (shoal(List.filled_by(26, n => 580 + 7 * n) + [549, 801, 810]), 3, "--max-outside"),
+    (shoal(List.filled_by(18, n => 560 + 3 * n) + [960, 990]), 2, "--max-extrapolated"),
+  )
+  summary = """
+    Sightings      {rows.size} used, 0 rejected
+    Fish measured  {rows.size}
+    Hand-weighed   5 fish, 55.0 to 80.0 cm
+                   measured fish outside that range: {outside}
+    Weight curve   kg = 12.095 * meters^2.982, with 2.2% scatter
+
+    """
+  with_recording(rows, () => {
+    outcome = run_command("{thirty_command} --min-fish 20")
+    expect (outcome.exit_code, outcome.stdout) == (1, summary)
+    expect outcome.stderr.ends_with("({limit})\n")
   })
 }
 

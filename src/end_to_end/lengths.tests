@@ -47,6 +47,40 @@ test "--max-bend and --max-mismatch each move their own limit, up or down" with 
   })
 }
 
+// Fish a is short in its third frame, and h in its first. Fish b is turned by a little under 30
+// degrees, and c by a little over. Fish d bulges, the cameras disagree on e, f is too far away, and
+// g's nose is out of frame.
+const mixed_sightings = """
+  a,1,1400,600,1200,600,800,600,600,600,1100,600,900,600
+  a,2,1505,600,1305,600,895,600,695,600,1200,600,1000,600
+  a,3,1580,600,1380,600,1020,600,820,600,1300,600,1100,600
+  a,4,1703,600,1503,600,1097,600,897,600,1400,600,1200,600
+  b,1,1363.45,600,1189.22,600,745.09,600,510.37,600,1100,600,900,600
+  c,1,1312.62,600,1143.38,600,792.93,600,548.51,600,1100,600,900,600
+  d,1,1420,600,1220,600,780,600,580,600,1100,657.6,900,657.6
+  e,1,1460,600,1260,611,740,600,540,589,1100,600,900,600
+  f,1,1200,600,1109.09,600,890.91,600,800,600,1045.45,600,954.55,600
+  g,1,2100,600,1900,600,1300,600,1100,600,1700,600,1500,600
+  h,1,1410,600,1210,600,790,600,590,600,1100,600,900,600
+  h,2,1530,600,1330,600,870,600,670,600,1200,600,1000,600
+  """
+
+test "the four limits on a sighting can be raised together" with scenarios {
+  (options, listed, counts) = each(
+    ("", "a,60.6,3 b,70.0,1 h,66.0,1", "5 used, 7 rejected"),
+    (
+      "--max-angle 35 --max-bend 10 --max-shortfall 10 --max-mismatch 6",
+      "a,60.3,4 b,70.0,1 c,65.0,1 d,64.0,1 e,71.8,1 h,64.0,2",
+      "10 used, 2 rejected",
+    ),
+  )
+  with_recording([mixed_sightings], () => {
+    outcome = run_command("lengths seen --rig rig {options}")
+    expect outcome.exit_code == 0 and outcome.stderr.contains(counts)
+    expect outcome.stdout == "track,length_cm,frames\n{listed.replace(" ", "\n")}\n"
+  })
+}
+
 test "a wide lens behind a flat port measures a fish in the corner of its frame" with scenarios {
   camera = `{"width": 1920, "height": 1080, "fx": 900, "fy": 900, "cx": 960, "cy": 540, `
     + `"k1": 0.4, "k2": 0.3, "k3": 0.3}`

@@ -21,13 +21,15 @@ fn shaken(rows: [Text]) -> List<Text> {
   })
 }
 
-// A survey each week from January 4, of 21 fish that are 3 mm apart.
+fn evenly_spread(shortest_mm: Int) -> List<Text> {
+  shoal(List.filled_by(21, n => shortest_mm + 3 * n))
+}
+
+// A survey each week from January 4, in the recordings w0, w1 and so on.
 fn with_weekly_surveys(shortest_mm: [Int], scene: fn()) {
   dates = ["01-04", "01-11", "01-18", "01-25", "02-01", "02-08", "02-15"]
   with_surveys(List.filled_by(shortest_mm.size, at => "2027-{dates[at]},w{at}").join(" "), () => {
-    for at, mm in shortest_mm {
-      write_recording("w{at}", shoal(List.filled_by(21, n => mm + 3 * n)))
-    }
+    for at, mm in shortest_mm { write_recording("w{at}", evenly_spread(mm)) }
 
     scene()
   })
@@ -176,5 +178,35 @@ test "the warnings come in order: the longest fish, the marks, and the line" wit
     expect run_command("estimate w0 {pen_options}").stdout.contains("{both}\n")
     expect forecast_on("2027-02-22").stdout
       .contains("{both}Warning        the latest survey is off")
+  })
+}
+
+test "a forecast with all three warnings prints the whole report" with scenarios {
+  expected = """
+    Surveys        2027-01-04: 21 fish, 2.741 kg (95% interval 2.636 to 2.850)
+                   2027-01-11: 21 fish, 3.294 kg (95% interval 3.175 to 3.418)
+                   2027-01-18: 21 fish, 3.900 kg (95% interval 3.767 to 4.038)
+                   2027-01-25: 21 fish, 3.017 kg (95% interval 2.904 to 3.133)
+
+    Forecast       2027-02-01, from 4 surveys
+    Mean weight    3.597 kg (95% interval 3.444 to 3.758)
+    Biomass        3,597 kg (95% interval 3,444 to 3,758)
+    Uncertainty    sampling 4.4%, curve 0.0%, calibration not included
+    Warning        the longest fish hardly ever fit in view, so these figures may be low
+    Warning        the marks are too unsteady at this distance, so these figures may be high
+    Warning        the latest survey is off the line, so if the pen was graded, drop the surveys before that
+
+    Size class     Share   Fish
+    under 3 kg      0.0%      0
+    3 to 4 kg      90.3%    903
+    4 to 5 kg       9.7%     97
+    5 kg and over   0.0%      0
+    Stock                 1,000
+
+    """
+  with_weekly_surveys([620, 660, 700, 640], () => {
+    write_file("weighed", weighed_to_400)
+    write_recording("w0", shaken(evenly_spread(620)))
+    expect forecast_on("2027-02-01") == CommandResult { stdout: expected }
   })
 }
