@@ -1,7 +1,5 @@
-import ./fixtures { cube_law }
+import ./fixtures { cube_law, three_and_four }
 import ./population { Member }
-
-const three_and_four = Boundaries { kg: [3, 4] }
 
 fn pen_of(weights_kg: [F64], curve: Curve = cube_law) -> Population {
   share = 1.0 / F64(weights_kg.size)

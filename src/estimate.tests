@@ -44,9 +44,9 @@ test "a tenth of the fish may be outside the hand-weighed range, counting both e
   expect estimate_of(shoal(98, 0.7) + shoal(6, 0.49) + shoal(5, 0.81)) fails :too_many_outside
 }
 
-test "one giant can't carry the biomass" {
-  giant = sighting_of(vec3(0.75, 0.0, 1.45), vec3(-0.55, 0.0, 1.45), "giant")
-  expect estimate_of(shoal(200, 0.6) + [giant]) fails :too_much_extrapolated(_)
+test "one very long fish is enough to break the limit on extrapolation" {
+  long = sighting_of(vec3(0.75, 0.0, 1.45), vec3(-0.55, 0.0, 1.45), "long")
+  expect estimate_of(shoal(200, 0.6) + [long]) fails :too_much_extrapolated(_)
 }
 
 // Nine fish of 1.25 kg to one of 7.29 kg. Integrating by hand, the plain rig has room 0.4817 for a

@@ -1,9 +1,11 @@
-// Simple rigs for the tests, whose pixels are worked out without the program's own geometry.
+// Rigs, fish and surveys for the tests. Their pixels are worked out without the program's own
+// geometry.
 import time { Date }
 import vectors { vec2, vec3 }
-import ./classes { Boundaries }
+import ./classes { Boundaries, Stock }
 import ./curve { Sample }
 import ./estimate { Standards }
+import ./forecast { Forecast }
 import ./history { History }
 import ./measure { Tolerances }
 import ./rig { Camera, Pixel, PixelPair, Rig, Vector }
@@ -128,6 +130,18 @@ pub fn history_of(rows: [(Str, Size, F64)]) -> History {
   }
 
   History(plain_rig, recordings, cube_law, 1000, Boundaries { kg: [] }, Standards { min_fish: 10 })
+}
+
+pub const three_and_four = Boundaries { kg: [3, 4] }
+
+// The rows are those of `history_of`.
+pub fn forecast_of(
+  rows: [(Str, Size, F64)],
+  date: Str,
+  sea: Sea = steady,
+  stock: Stock = 1000,
+) -> Forecast {
+  Forecast(history_of(rows).used(), day(date), sea, stock, three_and_four)
 }
 
 // Under the cube law, a line through the cube roots is a line through the lengths.

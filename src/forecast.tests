@@ -1,19 +1,10 @@
-import ./fixtures { cube_law, day, four_weeks, history_of, plain_rig, seasons, side_on, steady }
+import ./fixtures {
+  cube_law, day, forecast_of, four_weeks, plain_rig, seasons, side_on, steady, three_and_four,
+}
 import ./curve { Curve }
 import ./estimate { Estimate, Standards }
 import ./measure { Tolerances }
 import ./survey { Survey }
-
-const three_and_four = Boundaries { kg: [3, 4] }
-
-fn forecast_of(
-  rows: [(Str, Size, F64)],
-  date: Str,
-  sea: Sea = steady,
-  stock: Stock = 1000,
-) -> Forecast {
-  Forecast(history_of(rows).used(), day(date), sea, stock, three_and_four)
-}
 
 test "fish that grew from 50 to 60 cm reach 70 cm in as many degree-days again" {
   found = forecast_of(four_weeks, "2027-03-01")
@@ -68,7 +59,7 @@ test "a latest mean of 0 can't be scaled, even if the line rises" {
   expect Forecast(used, day("2027-02-01"), steady, 1, three_and_four) fails :out_of_scale
 }
 
-test "the warning comes from any used survey" {
+test "the warning about the longest fish comes from any used survey" {
   warned = each(0..3)
   used = List.filled_by(2, at => good("2027-01-0{at + 1}", 0.6 + 0.1 * F64(at), Curve {
     ..cube_law,

@@ -1,10 +1,5 @@
 import ./classes { Boundaries }
-import ./fixtures { day, four_weeks, history_of, seasons, steady }
-import ./sea { Sea }
-
-fn forecast_of(rows: [(Str, Size, F64)], date: Date, sea: Sea = steady) -> Forecast {
-  Forecast(history_of(rows).used(), date, sea, 1000, Boundaries { kg: [] })
-}
+import ./fixtures { day, forecast_of, four_weeks, history_of, seasons, steady }
 
 test "a target is written like one boundary" {
   text = each(
@@ -31,7 +26,7 @@ test "a target is written like one boundary" {
 
 // These fish weigh 2.16 kg on February 1, and 3.43 kg on March 1, which is the last date allowed.
 test "the first day that reaches the target is found, whichever day is forecast" {
-  found = forecast_of(four_weeks, day(each("2027-02-01", "2027-02-15", "2027-03-01")))
+  found = forecast_of(four_weeks, each("2027-02-01", "2027-02-15", "2027-03-01"))
   expect Target { kg: 0.001 }.arrival(found) == :already_by(day("2027-02-01"))
   expect Target { kg: 2.16 }.arrival(found) == :already_by(day("2027-02-01"))
   expect Target { kg: 2.161 }.arrival(found) == :on(day("2027-02-02"))
@@ -40,7 +35,7 @@ test "the first day that reaches the target is found, whichever day is forecast"
 }
 
 test "a mean is taken to the nearest gram before it's compared" {
-  found = forecast_of(four_weeks, day("2027-02-01"))
+  found = forecast_of(four_weeks, "2027-02-01")
 
   // The line gives 2.1988 kg on February 2, and 3.3778 kg on the 28th.
   expect Target { kg: 2.199 }.arrival(found) == :on(day("2027-02-02"))
@@ -50,7 +45,7 @@ test "a mean is taken to the nearest gram before it's compared" {
 
 test "no date is given past the surveys' reach, which old and withheld ones don't lengthen" {
   other = each(("2026-11-02", 10, 0.5), ("2026-12-01", 9, 0.5), ("2027-02-20", 9, 0.7))
-  found = forecast_of(four_weeks + [other], day("2027-02-20"))
+  found = forecast_of(four_weeks + [other], "2027-02-20")
   kg = Kilograms.units(each(3431, Int.max_value()))
   expect Target { kg }.arrival(found) == :not_by(day("2027-03-01"))
 }
@@ -62,7 +57,7 @@ test "the line decides what's already reached, and not the latest survey's own m
     ("2027-01-11", 10, 0.7),
     ("2027-01-18", 10, 0.6),
   ]
-  expect Target { kg: 2.746 }.arrival(forecast_of(above, day("2027-01-18")))
+  expect Target { kg: 2.746 }.arrival(forecast_of(above, "2027-01-18"))
     == :already_by(day("2027-01-18"))
 
   // It's at 65 cm again, but the survey is of 70 cm, or 3.43 kg.
@@ -71,12 +66,11 @@ test "the line decides what's already reached, and not the latest survey's own m
     ("2027-01-11", 10, 0.5),
     ("2027-01-18", 10, 0.7),
   ]
-  expect Target { kg: 3.43 }.arrival(forecast_of(below, day("2027-01-18")))
-    == :on(day("2027-01-25"))
+  expect Target { kg: 3.43 }.arrival(forecast_of(below, "2027-01-18")) == :on(day("2027-01-25"))
 }
 
 test "the search ends with the calendar" {
-  found = forecast_of([("9999-11-01", 10, 0.5), ("9999-12-30", 10, 0.6)], day("9999-12-30"))
+  found = forecast_of([("9999-11-01", 10, 0.5), ("9999-12-30", 10, 0.6)], "9999-12-30")
   expect Target { kg: 2.161 }.arrival(found) == :on(day("9999-12-31"))
   expect Target { kg: 2.2 }.arrival(found) == :not_by(day("9999-12-31"))
 }
@@ -84,7 +78,7 @@ test "the search ends with the calendar" {
 test "a mean that's too large to hold reaches any target" {
   var frozen = copy steady
   frozen.monthly[0] = each(1e-9, 1e-320)
-  found = forecast_of(four_weeks, day("2027-02-01"), frozen)
+  found = forecast_of(four_weeks, "2027-02-01", frozen)
   expect Target { kg: Kilograms.units(Int.max_value()) }.arrival(found) == :on(day("2027-02-02"))
 }
 
