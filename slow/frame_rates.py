@@ -6,8 +6,6 @@ Give another seed as an argument to see whether a failure is chance.
 """
 import os
 import random
-import re
-import subprocess
 import sys
 from concurrent.futures import ProcessPoolExecutor
 from pathlib import Path
@@ -15,18 +13,16 @@ from statistics import fmean
 from tempfile import TemporaryDirectory
 
 sys.path.append(str(Path(__file__).resolve().parent.parent / "test"))
-from simulated_pen import RIG, Scene, exact_mean_kg, exact_samples, film, write_survey
+from program import estimate, read_mean
+from simulated_pen import RIG, Scene, exact_mean_kg, exact_samples, film
 
-PROGRAM = os.path.abspath(os.environ["PROGRAM"])
 SEED = int(sys.argv[1]) if sys.argv[1:] else 1
 SURVEYS = 25  # Chance then moves their average by about 0.1%.
 
 
 def mean_kg(rng, scene):
-    write_survey(RIG, exact_samples(), film(rng, RIG, 12_000, is_video=True, scene=scene))
-    arguments = "estimate sightings.csv --rig rig.json --samples samples.csv --stock 1000"
-    report = subprocess.check_output([PROGRAM, *arguments.split()], text=True)
-    return float(re.search(r"Mean weight +(\S+)", report)[1])
+    tracks = film(rng, RIG, 12_000, is_video=True, scene=scene)
+    return read_mean(estimate(RIG, exact_samples(), tracks)).best
 
 
 def is_accurate(scene):

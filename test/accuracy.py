@@ -7,7 +7,6 @@ chance all the same, give another seed as an argument.
 import os
 import random
 import re
-import subprocess
 import sys
 from collections import namedtuple
 from concurrent.futures import ProcessPoolExecutor
@@ -15,29 +14,24 @@ from math import log, sqrt
 from pathlib import Path
 from statistics import fmean
 
-from simulated_pen import LOG_WEIGHT, TRUE_MEAN_KG, UNLIKE_RIG, film, weigh, write_survey
+from program import STOCK, Figure, estimate, read_mean
+from simulated_pen import LOG_WEIGHT, TRUE_MEAN_KG, UNLIKE_RIG, film, weigh
 
-PROGRAM = os.path.abspath(os.environ["PROGRAM"])
 FOLDER = Path.cwd()
-STOCK = 100_000
 
 LIGHTER = [0] + [LOG_WEIGHT.cdf(log(kg)) for kg in range(1, 9)] + [1]
 TRUE_COUNTS = [round(STOCK * (below - start)) for start, below in zip(LIGHTER, LIGHTER[1:])]
 
-Figure = namedtuple("Figure", "best low high")
 Report = namedtuple("Report", "mean uncorrected classes")
 
 
-def estimate(samples, tracks, options=""):
-    write_survey(UNLIKE_RIG, samples, tracks)
-    arguments = f"sightings.csv --rig rig.json --samples samples.csv --stock {STOCK} {options}"
-    report = subprocess.check_output([PROGRAM, "estimate", *arguments.split()], text=True)
-    mean = re.search(r"Mean weight +(\S+) kg \(95% interval (\S+) to (\S+)\)", report).groups()
+def survey(samples, tracks, *options):
+    report = estimate(UNLIKE_RIG, samples, tracks, *options)
     uncorrected = re.search(r"(\S+) kg before", report)[1]
     rows = re.findall(r"% +(\d+) +(\d+) to (\d+)\n", report.replace(",", ""))
     classes = [Figure(*map(int, row)) for row in rows]
     assert len(classes) == len(TRUE_COUNTS) and sum(count.best for count in classes) == STOCK
-    return Report(Figure(*map(float, mean)), float(uncorrected), classes)
+    return Report(read_mean(report), float(uncorrected), classes)
 
 
 def check_a_large_survey_finds_the_truth(name, report, is_video):
@@ -76,13 +70,13 @@ def check(is_video, seed):
     os.chdir(FOLDER / name)
     rng = random.Random(seed)
     filmed = film(rng, UNLIKE_RIG, 12_000, is_video)
-    check_a_large_survey_finds_the_truth(name, estimate(weigh(rng, 5_000), filmed), is_video)
+    check_a_large_survey_finds_the_truth(name, survey(weigh(rng, 5_000), filmed), is_video)
 
     # Filming is slow, so each small survey draws its fish from the large one's. Now and then one
     # would rightly be withheld for its hand-weighed range, so those limits are lifted.
     def surveys(count, samples, tracks):
-        options = "--max-outside 100 --max-extrapolated 100 --max-giants 100"
-        return [estimate(weigh(rng, samples), rng.choices(filmed, k=tracks), options)
+        options = "--max-outside 100 --max-extrapolated 100 --max-giants 100".split()
+        return [survey(weigh(rng, samples), rng.choices(filmed, k=tracks), *options)
                 for _ in range(count)]
 
     # In the first, most of the error is from which fish were filmed. In the second, it's the curve's.

@@ -4,10 +4,8 @@
 The model only uses `estimate`, on recordings that it joins itself, and so shares none of the
 forecast's code. Give another seed as an argument for other pens.
 """
-import os
 import random
 import re
-import subprocess
 import sys
 from collections import Counter, namedtuple
 from datetime import date, timedelta
@@ -15,26 +13,22 @@ from functools import partial
 from math import exp, hypot
 from statistics import linear_regression
 
+import program
+from program import STOCK, read_mean
 from simulated_pen import RIG, film, weigh, write_sightings, write_survey
-
-PROGRAM = os.path.abspath(os.environ["PROGRAM"])
-STOCK = 100_000
 
 Report = namedtuple("Report", "mean low high sampling curve counts")
 Survey = namedtuple("Survey", "day report file")
 
 
-def run(*arguments):
-    options = f"--rig rig.json --samples samples.csv --stock {STOCK} --min-fish 30".split()
-    command = [PROGRAM, *arguments[:2], *options, *map(str, arguments[2:])]
-    return subprocess.run(command, capture_output=True, text=True)
+def run(command, file, *options):
+    return program.run(command, file, "--min-fish", 30, *options)
 
 
 def parse(text):
-    mean = re.search(r"Mean weight +(\S+) kg \(95% interval (\S+) to (\S+)\)", text).groups()
     margins = re.search(r"sampling (\S+)%, curve (\S+)%", text).groups()
     counts = re.findall(r"\d% +(\d+)", text.replace(",", ""))
-    return Report(*map(float, mean), *(float(m) / 100 for m in margins), list(map(int, counts)))
+    return Report(*read_mean(text), *(float(m) / 100 for m in margins), list(map(int, counts)))
 
 
 def record(rng, days):

@@ -7,27 +7,23 @@ seed as an argument for other fish.
 """
 import os
 import random
-import re
-import subprocess
 import sys
 from collections import Counter
 from concurrent.futures import ProcessPoolExecutor
 from itertools import product
 from pathlib import Path
 
-from simulated_pen import RIG, Scene, exact_samples, film, write_survey
+from program import estimate, read_mean
+from simulated_pen import RIG, Scene, exact_samples, film
 
-PROGRAM = os.path.abspath(os.environ["PROGRAM"])
 FOLDER = Path.cwd()
 SEED = int(sys.argv[1]) if sys.argv[1:] else 1
 
 
-def estimate(rig, tracks):
+def mean_and_warning(rig, tracks):
     """Returns the mean, and whether it came with the warning."""
-    write_survey(rig, exact_samples(), tracks)
-    arguments = "estimate sightings.csv --rig rig.json --samples samples.csv --stock 1000"
-    report = subprocess.check_output([PROGRAM, *arguments.split()], text=True)
-    return float(re.search(r"Mean weight +(\S+)", report)[1]), "too unsteady" in report
+    report = estimate(rig, exact_samples(), tracks)
+    return read_mean(report).best, "too unsteady" in report
 
 
 def spoiled(rng, tracks, has_mid, noise_px=0, sag_px=0):
@@ -50,9 +46,9 @@ def check_a_pen(far_m, baseline_m, step_m):
     count = 1500 if step_m == 0.12 else 5000  # Fast video loses few fish, so it varies less.
     tracks = film(rng, rig, count, is_video=bool(step_m), scene=Scene(step_m=step_m, noise_px=0))
     for has_mid in True, False:
-        exact_kg, _ = estimate(rig, spoiled(rng, tracks, has_mid))
+        exact_kg, _ = mean_and_warning(rig, spoiled(rng, tracks, has_mid))
         for flaw in dict(noise_px=0.7), dict(noise_px=2), dict(sag_px=4):
-            kg, is_warned = estimate(rig, spoiled(rng, tracks, has_mid, **flaw))
+            kg, is_warned = mean_and_warning(rig, spoiled(rng, tracks, has_mid, **flaw))
             heavy = kg / exact_kg - 1
             survey = f"{far_m=} {baseline_m=} {step_m=} {has_mid=} {flaw}: {heavy:+.1%}, {is_warned=}"
             print(survey, flush=True)
