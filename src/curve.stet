@@ -4,6 +4,7 @@ import csv
 import math
 import ./confidence
 import ./rig { Positive }
+import ./sheet
 
 pub data Sample { length_cm: Positive, weight_kg: Positive }
 
@@ -49,18 +50,14 @@ pub data Curve {
   longest_m: F64,
 }
 
+// A row of spaces is refused here, unlike in the sightings and the list of surveys.
 pub fn parse(text: Str) -> Curve {
-  options = csv.RecordOptions { trim_cells: true }
-  var reader = csv.named_reader(text, ','), samples = List<Sample>()
-  while reader.next() {
-    if reader.row.all(cell => cell.is_empty()) { continue }
-    sample = reader.decode<Sample>(options)
-    if not sample.is_plausible() { fail ImplausibleSample { line: reader.line, sample } }
+  var samples = List<Sample>()
+  sheet.for_each_row<Sample>(text, :empty_rows, (line, sample) => {
+    if not sample.is_plausible() { fail ImplausibleSample { line, sample } }
     samples.push(sample)
-  }
+  })
 
-  // With no rows, nothing has checked the header yet.
-  if samples.is_empty() { _ = csv.decode<Sample>(text, ',', options) }
   fit(samples)
 }
 

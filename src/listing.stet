@@ -1,6 +1,7 @@
 // Reads the list of surveys, a CSV file which has a row for each recording.
 import csv
 import time { Date }
+import ./sheet
 
 pub data Entry { line: Int, date: Date, name: Text }
 
@@ -16,19 +17,11 @@ Row is csv.Csv
 
 pub fn parse(text: Str) -> Listing {
   var entries = List<Entry>()
-  read_rows(text, edit entries) catch e { return Listing { entries, fault: "{e}" } }
-  Listing { entries, fault: none }
-}
-
-fn read_rows(text: Str, edit entries: List<Entry>) {
-  options = csv.RecordOptions { trim_cells: true }
-  var reader = csv.named_reader(text, ',')
-  while reader.next() {
-    if reader.row.all(cell => cell.is_blank()) { continue }
-    row = reader.decode<Row>(options)
-    entries.push(Entry { line: reader.line, date: row.date, name: row.sightings })
+  sheet.for_each_row<Row>(text, :empty_rows_and_spaces, (line, row) => {
+    entries.push(Entry { line, date: row.date, name: row.sightings })
+  }) catch e {
+    return Listing { entries, fault: "{e}" }
   }
 
-  // With no rows, nothing has checked the header yet.
-  if entries.is_empty() { _ = csv.decode<Row>(text, ',', options) }
+  Listing { entries, fault: none }
 }

@@ -3,6 +3,7 @@ import csv
 import sha256
 import vectors { vec2 }
 import ./rig { Finite, PixelPair }
+import ./sheet
 
 // A point is none unless both cameras saw it. `mid` is on the spine, about halfway along.
 pub data Sighting { track: Text, frame: Int, nose: PixelPair?, tail: PixelPair?, mid: PixelPair? }
@@ -42,6 +43,7 @@ data Row {
 
 Row is csv.Csv
 
+// These go together, so that a misspelled one can't turn off the check for bends.
 const mid_columns = ["left_mid_x", "left_mid_y", "right_mid_x", "right_mid_y"]
 
 fn pair(left_x: Finite?, left_y: Finite?, right_x: Finite?, right_y: Finite?) -> PixelPair? {
@@ -99,27 +101,14 @@ pub fn parse_recording(text: Str) -> Recording {
 }
 
 fn parse_with(text: Str, on_row: fn(Row)) -> List<Sighting> {
-  var reader = csv.named_reader(text, ',')
-
-  // The mid-body columns go together, so that a misspelled one can't turn off the check for bends.
-  has_mid = reader.names.any(name => mid_columns.has(name.trim()))
-  options = csv.RecordOptions {
-    allow_missing: if has_mid { [] } else { mid_columns },
-    trim_cells: true,
-  }
-
   var sightings = List<Sighting>(), lines = Map<(Text, Int), Int>()
-  while reader.next() {
-    if reader.row.all(cell => cell.is_blank()) { continue }
-    row = reader.decode<Row>(options)
+  sheet.for_each_row<Row>(text, :empty_rows_and_spaces, mid_columns, (line, row) => {
     on_row(row)
     sighting = row.sighting()
-    first_line = lines.get_or_insert((sighting.track, sighting.frame), reader.line)
-    if first_line != reader.line { fail RepeatedFrame { line: reader.line, first_line } }
+    first_line = lines.get_or_insert((sighting.track, sighting.frame), line)
+    if first_line != line { fail RepeatedFrame { line, first_line } }
     sightings.push(sighting)
-  }
+  })
 
-  // With no rows, nothing has checked the header yet.
-  if sightings.is_empty() { _ = csv.decode<Row>(text, ',', options) }
   sightings
 }

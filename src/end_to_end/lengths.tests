@@ -47,9 +47,8 @@ test "--max-bend and --max-mismatch each move their own limit, up or down" with 
   })
 }
 
-// Fish a is short in its third frame, and h in its first. Fish b is turned by a little under 30
-// degrees, and c by a little over. Fish d bulges, the cameras disagree on e, f is too far away, and
-// g's nose is out of frame.
+// Fish a is short in its third frame, and h in its first. Fish b is turned by 25 degrees, and c by
+// 34. Fish d bulges, the cameras disagree on e, f is too far away, and g's nose is out of frame.
 const mixed_sightings = """
   a,1,1400,600,1200,600,800,600,600,600,1100,600,900,600
   a,2,1505,600,1305,600,895,600,695,600,1200,600,1000,600
