@@ -5,7 +5,7 @@ import ./estimate { Figure }
 import ./history { GoodSurvey }
 import ./population { Margins }
 import ./sea { Sea }
-import ./trend { Trend }
+import ./trend { Period, Trend }
 
 pub type Refusal =
   | too_few_surveys
@@ -35,8 +35,7 @@ pub type Forecast {
   claim 0 <= @biomass.low <= @biomass.best <= @biomass.high
 
   // The mean is the trend's on that date, to the nearest gram.
-  claim @trend.on(@date) is some(grown)
-    and (1000.0 * grown.mean_kg).round().to_int() == @mean.best.units
+  claim (1000.0 * @trend.on(@date).mean_kg).round().to_int() == @mean.best.units
 
 // `used` is oldest first. It can't hold a withheld survey, which has no Estimate.
 pub fn Forecast.new(
@@ -51,7 +50,8 @@ pub fn Forecast.new(
   claim (fails Refusal.too_few_surveys) == (used.size < 2)
   claim if succeeds { result.date == date and result.stock == stock }
   claim if succeeds {
-    result.trend.first == used[0].date and result.trend.latest == used[used.size - 1].date
+    result.trend.period.first == used[0].date
+      and result.trend.period.latest == used[used.size - 1].date
   }
 
   // It's refused as too far ahead just if it reaches further ahead than its surveys reach back.
@@ -65,18 +65,16 @@ pub fn Forecast.new(
   // interval.
   claim if succeeds {
     newest = used[used.size - 1]
-    result.trend.on(newest.date) is some(then) and {
-      grams = (1000.0 * then.mean_kg).round()
-      result.is_latest_off_line
-        == not (F64(newest.found.mean.low.units) <= grams <= F64(newest.found.mean.high.units))
-    }
+    grams = (1000.0 * result.trend.on(newest.date).mean_kg).round()
+    result.is_latest_off_line
+      == not (F64(newest.found.mean.low.units) <= grams <= F64(newest.found.mean.high.units))
   }
 
-  [_, .., latest] = used else fail Refusal.too_few_surveys
-  trend = Trend(used, sea)
-  if date > trend.last_allowed() { fail Refusal.too_far_ahead(trend.last_allowed()) }
-  grown = trend.on(date) else fail Refusal.not_rising
-  at_latest = trend.on(latest.date) else fail Refusal.not_rising
+  [first, .., latest] = used else fail Refusal.too_few_surveys
+  period = Period { first: first.date, latest: latest.date }
+  if date > period.last_allowed() { fail Refusal.too_far_ahead(period.last_allowed()) }
+  trend = Trend.fit(period, used, sea) else fail Refusal.not_rising
+  grown = trend.on(date)
 
   // The curve and the calibration are the same in every survey, so their errors don't average away.
   margins = Margins { ..latest.found.margins, sampling: grown.sampling }
@@ -95,7 +93,7 @@ pub fn Forecast.new(
     margins,
     is_view_too_small: used.any(one => one.found.is_view_too_small),
     are_marks_unsteady: used.any(one => one.found.are_marks_unsteady),
-    is_latest_off_line: not latest.found.mean.covers(at_latest.mean_kg),
+    is_latest_off_line: not latest.found.mean.covers(trend.on(latest.date).mean_kg),
     trend,
   }
 }

@@ -22,13 +22,13 @@ pub Target is FromText {
 pub type Arrival = already_by(latest_survey: Date) | on(Date) | not_by(last_allowed: Date)
 
 spec fn Target.is_reached(self, trend: Trend, date: Date) -> Bool {
-  trend.on(date) is some(grown) and (1000.0 * grown.mean_kg).round() >= F64(@kg.units)
+  (1000.0 * trend.on(date).mean_kg).round() >= F64(@kg.units)
 }
 
 // A target's date is a forecast too, so the search stops at the last date allowed for one.
 pub fn Target.arrival(self, forecast: Forecast) -> Arrival {
-  spec latest = forecast.trend.latest
-  spec reach = days_between(forecast.trend.first, latest)
+  spec latest = forecast.trend.period.latest
+  spec reach = days_between(forecast.trend.period.first, latest)
 
   // The day that's named reaches the target, unless it's the last one that may be looked at.
   claim match result {
@@ -47,15 +47,13 @@ pub fn Target.arrival(self, forecast: Forecast) -> Arrival {
   claim result is :already_by(day) | :on(day) | :not_by(day)
     and 0 <= days_between(latest, day) <= reach
 
-  trend = forecast.trend
-  for date in trend.latest.through(trend.last_allowed()) {
-    grown = trend.on(date) else panic("a forecast's line rises")
-
+  period = forecast.trend.period
+  for date in period.latest.through(period.last_allowed()) {
     // The grams stay a float, since a later day's mean may be too large for an Int.
-    if (1000.0 * grown.mean_kg).round() >= F64(@kg.units) {
-      return if date == trend.latest { :already_by(date) } else { :on(date) }
+    if (1000.0 * forecast.trend.on(date).mean_kg).round() >= F64(@kg.units) {
+      return if date == period.latest { :already_by(date) } else { :on(date) }
     }
   }
 
-  :not_by(trend.last_allowed())
+  :not_by(period.last_allowed())
 }
