@@ -1,6 +1,7 @@
 // Decides whether a survey is good enough to give a biomass, and gives it if so.
-import ./classes { Boundaries, Kilograms, SizeClass, Stock }
+import ./classes { Boundaries, SizeClass, Stock }
 import ./curve { Curve, millimeters }
+import ./figure { Figure }
 import ./measure { Percent }
 import ./population { Margins, Population }
 import ./rig { Rig }
@@ -23,9 +24,6 @@ pub type Withheld =
   | too_much_extrapolated(percent: F64)
   | too_much_from_giants(percent: F64, giants: List<Fish>)
   | out_of_scale  // The figures are too large to hold.
-
-// A weight, and its 95% interval.
-pub data Figure { low: Kilograms, best: Kilograms, high: Kilograms }
 
 // Only this module can make one, so there's no biomass that hasn't met the standards.
 pub type Estimate {
@@ -146,24 +144,4 @@ pub fn Estimate.new(
     are_marks_unsteady: pen.are_marks_unsteady,
     pen,
   }
-}
-
-// `margin` applies to the logarithm, so the interval never goes below 0.
-pub fn Figure.around(kg: F64, margin: F64) -> Figure? {
-  claim if result is some(figure) { 0 <= figure.low <= figure.best <= figure.high }
-
-  high = try (1000.0 * kg * margin.exp()).round().to_int(0)
-  best = try (1000.0 * kg).round().to_int(0, high)
-  low = try (1000.0 * kg / margin.exp()).round().to_int(0, best)
-  Figure { low: Kilograms.units(low), best: Kilograms.units(best), high: Kilograms.units(high) }
-}
-
-// Whether a weight, to the nearest gram, is in the interval or on either end of it.
-pub fn Figure.covers(self, kg: F64) -> Bool {
-  F64(@low.units) <= (1000.0 * kg).round() <= F64(@high.units)
-}
-
-pub fn Figure.times(self, stock: Stock) -> Figure? {
-  high = Kilograms.units(try @high.units.checked_mul(stock))
-  Figure { low: @low * stock, best: @best * stock, high }
 }

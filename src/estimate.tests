@@ -151,12 +151,6 @@ test "the order of pooled recordings changes nothing, even if their names and le
     == Population(plain_rig, backward.fish, cube_law)
 }
 
-test "an interval covers both its ends, to the nearest gram" {
-  figure = Figure { low: 2.856, best: 2.974, high: 3.096 }
-  expect figure.covers(each(2.8556, 2.856, 3.096, 3.0964))
-  expect not figure.covers(each(2.8554, 3.0966, -3.0, 1e300))
-}
-
 // The cube law's shortest fish is 500 mm, so salmon start at 250.
 type SmallMillimeters = Int where 10 <= it <= 249
 type Frames = Int where 1 <= it <= 4

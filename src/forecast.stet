@@ -1,7 +1,7 @@
 // Decides whether the surveys can be carried forward to a date, and forecasts the pen if so.
 import time { Date, days_between }
 import ./classes { Boundaries, Stock }
-import ./estimate { Figure }
+import ./figure { Figure }
 import ./history { GoodSurvey }
 import ./population { Margins }
 import ./sea { Sea }

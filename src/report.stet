@@ -4,7 +4,8 @@ import printf
 import unicode
 import ./classes { Kilograms, Stock, short_text }
 import ./curve { Curve, millimeters }
-import ./estimate { Estimate, Figure, MinFish, Standards, Withheld }
+import ./estimate { Estimate, MinFish, Standards, Withheld }
+import ./figure { Figure }
 import ./forecast { Forecast, Refusal }
 import ./history { History }
 import ./measure { Rejection }

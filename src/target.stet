@@ -1,6 +1,7 @@
 // Finds the day on which a forecast's mean reaches a target weight.
 import time { Date, days_between }
 import ./classes { Kilograms, short_text }
+import ./figure { nearest_gram }
 import ./forecast { Forecast }
 import ./trend { Trend }
 
@@ -49,8 +50,7 @@ pub fn Target.arrival(self, forecast: Forecast) -> Arrival {
 
   period = forecast.trend.period
   for date in period.latest.through(period.last_allowed()) {
-    // The grams stay a float, since a later day's mean may be too large for an Int.
-    if (1000.0 * forecast.trend.on(date).mean_kg).round() >= F64(@kg.units) {
+    if nearest_gram(forecast.trend.on(date).mean_kg) >= F64(@kg.units) {
       return if date == period.latest { :already_by(date) } else { :on(date) }
     }
   }
