@@ -33,8 +33,6 @@ pub type Estimate {
   pub readonly classes: List<SizeClass>,
   pub readonly margins: Margins,
   pub readonly uncorrected_mean_kg: F64,
-  pub readonly is_view_too_small: Bool,
-  pub readonly are_marks_unsteady: Bool,
   pub readonly pen: Population,
 }
   claim @classes.sum(class => class.count) == @stock
@@ -42,6 +40,9 @@ pub type Estimate {
   claim @biomass.best.units == @mean.best.units * @stock
   claim 0 <= @mean.low <= @mean.best <= @mean.high
   claim 0 <= @biomass.low <= @biomass.best <= @biomass.high
+
+  // Only a forecast has a line for a survey to be off.
+  claim not @pen.warnings.has(:off_line)
 
   // The pen that's weighed, here or in a forecast, holds no fish that's too small to be a salmon.
   claim every member in @pen.members { not is_under_half(@pen.curve, member.length_m) }
@@ -140,8 +141,6 @@ pub fn Estimate.new(
     classes: classes.divide(pen, boundaries, stock),
     margins,
     uncorrected_mean_kg: pen.uncorrected_mean_kg(),
-    is_view_too_small: pen.is_view_too_small,
-    are_marks_unsteady: pen.are_marks_unsteady,
     pen,
   }
 }

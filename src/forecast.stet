@@ -6,6 +6,7 @@ import ./history { GoodSurvey }
 import ./population { Margins }
 import ./sea { Sea }
 import ./trend { Period, Trend }
+import ./warning { Warning }
 
 pub type Refusal =
   | too_few_surveys
@@ -23,9 +24,7 @@ pub type Forecast {
   pub readonly boundaries: Boundaries,
   pub readonly counts: List<Int>,
   pub readonly margins: Margins,
-  pub readonly is_view_too_small: Bool,
-  pub readonly are_marks_unsteady: Bool,
-  pub readonly is_latest_off_line: Bool,
+  pub readonly warnings: Set<Warning>,
   pub readonly trend: Trend,
 }
   claim @counts.sum() == @stock
@@ -66,7 +65,7 @@ pub fn Forecast.new(
   claim if succeeds {
     newest = used[used.size - 1]
     grams = (1000.0 * result.trend.on(newest.date).mean_kg).round()
-    result.is_latest_off_line
+    result.warnings.has(:off_line)
       == not (F64(newest.found.mean.low.units) <= grams <= F64(newest.found.mean.high.units))
   }
 
@@ -82,6 +81,10 @@ pub fn Forecast.new(
   biomass = mean.times(stock) else fail Refusal.out_of_scale
   if latest.found.mean.best == 0 { fail Refusal.out_of_scale }
   pen = latest.found.pen.grown_by(F64(mean.best.units) / F64(latest.found.mean.best.units))
+
+  var warnings = Set<Warning>()
+  for one in used { warnings.add_all(one.found.pen.warnings) }
+  if not latest.found.mean.covers(trend.on(latest.date).mean_kg) { warnings.add(:off_line) }
   Forecast {
     date,
     survey_count: used.size,
@@ -91,9 +94,7 @@ pub fn Forecast.new(
     boundaries,
     counts: classes.count_each(pen, boundaries, stock),
     margins,
-    is_view_too_small: used.any(one => one.found.is_view_too_small),
-    are_marks_unsteady: used.any(one => one.found.are_marks_unsteady),
-    is_latest_off_line: not latest.found.mean.covers(trend.on(latest.date).mean_kg),
+    warnings,
     trend,
   }
 }

@@ -66,7 +66,7 @@ test "the warning about the longest fish comes from any used survey" {
     longest_m: if at == warned { 1.6 } else { 0.8 },
   }))
 
-  expect Forecast(used, day("2027-01-03"), steady, 1, three_and_four).is_view_too_small
+  expect Forecast(used, day("2027-01-03"), steady, 1, three_and_four).warnings.has(:view_too_small)
     == (warned < 2)
 }
 

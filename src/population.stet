@@ -6,18 +6,17 @@ import ./noise
 import ./rig { Rig }
 import ./survey { Fish }
 import ./visibility { Visibility }
+import ./warning { Warning }
 
 // A measured fish, and the share of the pen that it stands for. The shares add up to 1.
 pub data Member { length_m: F64, share: F64 }
 
 // `scale_margin` is the calibration's 95% margin on the logarithm of every length.
-// `is_view_too_small` says that the longest fish known to be in the pen hardly ever fit in view.
 pub data Population {
   members: List<Member>,
   curve: Curve,
   scale_margin: F64 = 0.0,
-  is_view_too_small: Bool = false,
-  are_marks_unsteady: Bool = false,
+  warnings: Set<Warning> = Set(),
 } where members.size >= 2
 
 // The independent 95% margins on the logarithm of the mean weight. So 0.02 is about 2%.
@@ -38,13 +37,10 @@ pub fn Population.new(rig: Rig, fish: [Fish], curve: Curve) -> Population {
   })
 
   longest_m = max(by_length[fish.size - 1].length_m, curve.longest_m)
-  Population {
-    members,
-    curve,
-    scale_margin: (rig.scale_error_percent / 100.0).log1p(),
-    is_view_too_small: not visibility.can_correct(longest_m),
-    are_marks_unsteady: noise.is_too_much(by_length),
-  }
+  var warnings = Set<Warning>()
+  if not visibility.can_correct(longest_m) { warnings.add(:view_too_small) }
+  if noise.is_too_much(by_length) { warnings.add(:unsteady_marks) }
+  Population { members, curve, scale_margin: (rig.scale_error_percent / 100.0).log1p(), warnings }
 }
 
 // The same pen, with every weight multiplied.

@@ -111,9 +111,9 @@ test "the warning about the marks changes nothing else in a pen" (
 ) {
   fish = shoal_of([first, second] + rest)
   steady = Population(plain_rig, fish, cube_law)
-  expect not steady.are_marks_unsteady
+  expect not steady.warnings.has(:unsteady_marks)
   expect Population(plain_rig, fish.map(one => Fish { ..one, depth_noise_m: 0.5 }), cube_law)
-    == Population { ..steady, are_marks_unsteady: true }
+    == Population { ..steady, warnings: steady.warnings.union(Set.of([Warning.unsteady_marks])) }
 }
 
 // Generated shoals seldom have two lengths close together, where a small dip would show.
@@ -154,7 +154,7 @@ test "a measured fish that hardly ever fits shows that the view is too small" {
   usual = Swimmer { length_cm: 60, frames: 1, step_cm: 0, heading: 0 }
   length_cm: Centimeters = each(120, 155)
   pen = Population(plain_rig, shoal_of([Swimmer { ..usual, length_cm }, usual]), cube_law)
-  expect pen.is_view_too_small == (length_cm == 155)
+  expect pen.warnings.has(:view_too_small) == (length_cm == 155)
 }
 
 type StepCentimeters = Int where 5 <= it <= 100

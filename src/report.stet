@@ -12,15 +12,9 @@ import ./measure { Rejection }
 import ./population { Margins }
 import ./survey { Fish, Survey }
 import ./target { Arrival, Target }
+import ./warning { Warning }
 
 const most_giants_named = 10
-
-const view_too_small = "the longest fish hardly ever fit in view, so these figures may be low"
-
-const unsteady_marks = "the marks are too unsteady at this distance, so these figures may be high"
-
-const off_line =
-  "the latest survey is off the line, so if the pen was graded, drop the surveys before that"
 
 pub fn lengths_csv(survey: Survey) -> Text {
   var sheet = csv.Writer.for_people(',', line_ending: :lf)
@@ -100,8 +94,7 @@ pub fn figures(found: Estimate) -> Text {
       "{found.uncorrected_mean_kg.to_fixed(3)} kg before correcting for fish that didn't fit",
     )
     + biomass_lines(found.biomass, found.margins)
-    + warning(found.is_view_too_small, view_too_small)
-    + warning(found.are_marks_unsteady, unsteady_marks)
+    + warning_lines(found.pen.warnings)
     + "\n"
     + class_table(found)
 }
@@ -110,9 +103,7 @@ pub fn forecast_figures(found: Forecast) -> Text {
   line("Forecast", "{found.date}, from {found.survey_count} surveys")
     + line("Mean weight", mean_weight(found.mean))
     + biomass_lines(found.biomass, found.margins)
-    + warning(found.is_view_too_small, view_too_small)
-    + warning(found.are_marks_unsteady, unsteady_marks)
-    + warning(found.is_latest_off_line, off_line)
+    + warning_lines(found.warnings)
     + "\n"
     + forecast_class_table(found)
 }
@@ -132,8 +123,8 @@ fn biomass_lines(biomass: Figure, margins: Margins) -> Text {
     + line("Uncertainty", sources(margins))
 }
 
-fn warning(is_due: Bool, message: Str) -> Text {
-  if is_due { line("Warning", message) } else { "" }
+fn warning_lines(warnings: Set<Warning>) -> Text {
+  Warning.all.filter(one => warnings.has(one)).map(one => line("Warning", one.message)).join("")
 }
 
 fn mean_weight(mean: Figure) -> Text { with_interval(mean, weight => weight.text()) }
