@@ -29,40 +29,57 @@ pub Boundaries is FromText {
 
 pub fn short_text(weight: Kilograms) -> Text { weight.text().without_trailing_zeros() }
 
+// The 95% interval of a number of fish.
+pub data Interval { fewest: Int, most: Int }
+
 // The fish that weigh at least `from` and less than `below`. The end classes are open, so every
-// fish is in one. `fewest` to `most` is the 95% interval of the count.
-pub data SizeClass { from: Kilograms?, below: Kilograms?, count: Int, fewest: Int, most: Int }
+// fish is in one. A forecast's classes have no interval.
+pub data SizeClass { from: Kilograms?, below: Kilograms?, count: Int, interval: Interval? = none }
 
 pub fn divide(pen: Population, boundaries: Boundaries, stock: Stock) -> List<SizeClass> {
+  by_shares(class_shares(pen, pen.curve, boundaries), boundaries, stock)
+}
+
+pub fn divide_with_intervals(
+  pen: Population,
+  boundaries: Boundaries,
+  stock: Stock,
+) -> List<SizeClass> {
   claim result.sum(class => class.count) == stock
-  claim every class in result { 0 <= class.fewest <= class.count <= class.most <= stock }
+  claim every class in result {
+    class.interval is some(interval)
+      and 0 <= interval.fewest <= class.count <= interval.most <= stock
+  }
 
   shares = class_shares(pen, pen.curve, boundaries)
   shifts = curve_shifts(pen, boundaries, shares)
-  counts = apportion(stock, shares)
   effective_size = pen.effective_size()
-  var classes = List<SizeClass>()
-  for at, count in counts {
+  var classes = by_shares(shares, boundaries, stock)
+  for at, edit class in classes {
     (low, high) = confidence.wilson_interval(shares[at], effective_size)
     fewer = (shares[at] - low).hypot(shifts[at]) * F64(stock)
     more = (high - shares[at]).hypot(shifts[at]) * F64(stock)
 
     // A class can't have fewer than no fish, or more than all of them.
-    classes.push(SizeClass {
-      from: boundaries.kg.get(at - 1),
-      below: boundaries.kg.get(at),
-      count,
-      fewest: count - fewer.round().to_int_clamped(0, count),
-      most: count + more.round().to_int_clamped(0, stock - count),
-    })
+    class.interval = Interval {
+      fewest: class.count - fewer.round().to_int_clamped(0, class.count),
+      most: class.count + more.round().to_int_clamped(0, stock - class.count),
+    }
   }
 
   classes
 }
 
-// The number of fish in each class, without the intervals.
-pub fn count_each(pen: Population, boundaries: Boundaries, stock: Stock) -> List<Int> {
-  apportion(stock, class_shares(pen, pen.curve, boundaries))
+fn by_shares(shares: [F64], boundaries: Boundaries, stock: Stock) -> List<SizeClass> {
+  claim result.sum(class => class.count) == stock
+  claim every class in result { 0 <= class.count <= stock }
+
+  var classes = List<SizeClass>()
+  for at, count in apportion(stock, shares) {
+    classes.push(SizeClass { from: boundaries.kg.get(at - 1), below: boundaries.kg.get(at), count })
+  }
+
+  classes
 }
 
 type WholeFish = Decimal(0)

@@ -10,7 +10,7 @@ fn pen_of(weights_kg: [F64], curve: Curve = cube_law) -> Population {
 }
 
 fn counts_of(pen: Population, stock: Stock) -> List<Int> {
-  divide(pen, three_and_four, stock).map(class => class.count)
+  divide_with_intervals(pen, three_and_four, stock).map(class => class.count)
 }
 
 test "thirds of a stock add up, and a tie goes to the lighter class" {
@@ -27,7 +27,7 @@ test "the classes go by each fish's share, and so does the width of their interv
   expect counts_of(pen, 1000) == [400, 0, 600]
 
   // These six tell as much as 1 / 0.22 equal fish, and Wilson's limit for none of those is 45.8%.
-  expect divide(pen, three_and_four, 1000)[1].most == 458
+  expect divide_with_intervals(pen, three_and_four, 1000)[1].interval?.most == 458
 }
 
 test "a fish on a boundary is in the heavier class" {
@@ -43,10 +43,10 @@ test "fish of one length spread over the classes as the hand-weighed ones scatte
 }
 
 test "a class in which no fish was seen may still have some" {
-  expect divide(pen_of(List.filled(20, 3.5)), three_and_four, 1000) == [
-    SizeClass { from: none, below: 3, count: 0, fewest: 0, most: 161 },
-    SizeClass { from: 3, below: 4, count: 1000, fewest: 839, most: 1000 },
-    SizeClass { from: 4, below: none, count: 0, fewest: 0, most: 161 },
+  expect divide_with_intervals(pen_of(List.filled(20, 3.5)), three_and_four, 1000) == [
+    SizeClass { from: none, below: 3, count: 0, interval: Interval { fewest: 0, most: 161 } },
+    SizeClass { from: 3, below: 4, count: 1000, interval: Interval { fewest: 839, most: 1000 } },
+    SizeClass { from: 4, below: none, count: 0, interval: Interval { fewest: 0, most: 161 } },
   ]
 }
 
@@ -58,8 +58,8 @@ test "fish near a boundary may be across it, if the curve or the calibration is 
     Population { ..near, curve: Curve { ..cube_law, exponent_margin: 0.2 } },
     Population { ..near, scale_margin: 0.005 },
   )
-  classes = divide(pen, three_and_four, 1000)
-  expect classes[across].most == 1000 and classes[own].fewest == 0
+  classes = divide_with_intervals(pen, three_and_four, 1000)
+  expect classes[across].interval?.most == 1000 and classes[own].interval?.fewest == 0
 }
 
 test "each count is within one fish of its exact share" (

@@ -36,7 +36,11 @@ pub type Estimate {
   pub readonly pen: Population,
 }
   claim @classes.sum(class => class.count) == @stock
-  claim every class in @classes { 0 <= class.fewest <= class.count <= class.most <= @stock }
+  claim every class in @classes {
+    class.interval is some(interval)
+      and 0 <= interval.fewest <= class.count <= interval.most <= @stock
+  }
+
   claim @biomass.best.units == @mean.best.units * @stock
   claim 0 <= @mean.low <= @mean.best <= @mean.high
   claim 0 <= @biomass.low <= @biomass.best <= @biomass.high
@@ -138,7 +142,7 @@ pub fn Estimate.new(
     stock,
     mean,
     biomass,
-    classes: classes.divide(pen, boundaries, stock),
+    classes: classes.divide_with_intervals(pen, boundaries, stock),
     margins,
     uncorrected_mean_kg: pen.uncorrected_mean_kg(),
     pen,

@@ -1,6 +1,6 @@
 // Decides whether the surveys can be carried forward to a date, and forecasts the pen if so.
 import time { Date, days_between }
-import ./classes { Boundaries, Stock }
+import ./classes { Boundaries, SizeClass, Stock }
 import ./figure { Figure }
 import ./history { GoodSurvey }
 import ./population { Margins }
@@ -14,21 +14,19 @@ pub type Refusal =
   | not_rising
   | out_of_scale  // The figures are too large to hold, or the latest mean is 0.
 
-// `counts` has the number of fish in each size class, lightest first.
 pub type Forecast {
   pub readonly date: Date,
   pub readonly survey_count: Size,
   pub readonly stock: Stock,
   pub readonly mean: Figure,
   pub readonly biomass: Figure,
-  pub readonly boundaries: Boundaries,
-  pub readonly counts: List<Int>,
+  pub readonly classes: List<SizeClass>,
   pub readonly margins: Margins,
   pub readonly warnings: Set<Warning>,
   pub readonly trend: Trend,
 }
-  claim @counts.sum() == @stock
-  claim every count in @counts { 0 <= count }
+  claim @classes.sum(class => class.count) == @stock
+  claim every class in @classes { 0 <= class.count }
   claim @biomass.best.units == @mean.best.units * @stock
   claim 0 <= @mean.low <= @mean.best <= @mean.high
   claim 0 <= @biomass.low <= @biomass.best <= @biomass.high
@@ -91,8 +89,7 @@ pub fn Forecast.new(
     stock,
     mean,
     biomass,
-    boundaries,
-    counts: classes.count_each(pen, boundaries, stock),
+    classes: classes.divide(pen, boundaries, stock),
     margins,
     warnings,
     trend,

@@ -9,7 +9,7 @@ import ./survey { Survey }
 test "fish that grew from 50 to 60 cm reach 70 cm in as many degree-days again" {
   found = forecast_of(four_weeks, "2027-03-01")
   expect (found.mean.best, found.biomass.best) == (3.43, 3430)
-  expect found.counts == [0, 1000, 0]
+  expect found.classes.map(class => class.count) == [0, 1000, 0]
 
   // February is a sixth colder than January, so they only reach 68.33 cm.
   expect forecast_of(four_weeks, "2027-03-01", seasons).mean.best == 3.191

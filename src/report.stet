@@ -2,7 +2,7 @@
 import csv
 import printf
 import unicode
-import ./classes { Kilograms, Stock, short_text }
+import ./classes { Kilograms, SizeClass, Stock, short_text }
 import ./curve { Curve, millimeters }
 import ./estimate { Estimate, MinFish, Standards, Withheld }
 import ./figure { Figure }
@@ -96,7 +96,7 @@ pub fn figures(found: Estimate) -> Text {
     + biomass_lines(found.biomass, found.margins)
     + warning_lines(found.pen.warnings)
     + "\n"
-    + class_table(found)
+    + class_table(found.classes, found.stock)
 }
 
 pub fn forecast_figures(found: Forecast) -> Text {
@@ -105,7 +105,7 @@ pub fn forecast_figures(found: Forecast) -> Text {
     + biomass_lines(found.biomass, found.margins)
     + warning_lines(found.warnings)
     + "\n"
-    + forecast_class_table(found)
+    + class_table(found.classes, found.stock)
 }
 
 pub fn target_line(target: Target, arrival: Arrival) -> Text {
@@ -143,35 +143,26 @@ fn sources(margins: Margins) -> Text {
   "sampling {percent(margins.sampling)}, curve {percent(margins.curve)}, calibration {calibration}"
 }
 
-fn class_table(found: Estimate) -> Text {
-  var rows: List<List<Text>> = [["Size class", "Share", "Fish", "95% interval"]]
-  for class in found.classes {
-    interval = "{class.fewest.with_commas()} to {class.most.with_commas()}"
-    rows.push(class_row(class.from, class.below, class.count, found.stock) + [interval])
-  }
-
-  rows.push(["Stock", "", found.stock.with_commas()])
+fn class_table(classes: [SizeClass], stock: Stock) -> Text {
+  var heading: List<Text> = ["Size class", "Share", "Fish"]
+  if classes.any(class => class.interval is not none) { heading.push("95% interval") }
+  var rows = [heading] + classes.map(class => class_row(class, stock))
+  rows.push(["Stock", "", stock.with_commas()])
   unicode.format_table(rows, [:left, :right, :right, :right])
 }
 
-fn forecast_class_table(found: Forecast) -> Text {
-  var rows: List<List<Text>> = [["Size class", "Share", "Fish"]]
-  for at, count in found.counts {
-    rows.push(
-      class_row(found.boundaries.kg.get(at - 1), found.boundaries.kg.get(at), count, found.stock)
-    )
+fn class_row(class: SizeClass, stock: Stock) -> List<Text> {
+  share = percent(F64(class.count) / F64(stock))
+  var cells: List<Text> = [class_name(class), share, class.count.with_commas()]
+  if class.interval is some(interval) {
+    cells.push("{interval.fewest.with_commas()} to {interval.most.with_commas()}")
   }
 
-  rows.push(["Stock", "", found.stock.with_commas()])
-  unicode.format_table(rows, [:left, :right, :right])
+  cells
 }
 
-fn class_row(from: Kilograms?, below: Kilograms?, count: Int, stock: Stock) -> List<Text> {
-  [class_name(from, below), percent(F64(count) / F64(stock)), count.with_commas()]
-}
-
-fn class_name(lower: Kilograms?, upper: Kilograms?) -> Text {
-  match (lower, upper) {
+fn class_name(class: SizeClass) -> Text {
+  match (class.from, class.below) {
     (some(from), some(below)) => "{short_text(from)} to {short_text(below)} kg"
     (none, some(below)) => "under {short_text(below)} kg"
     (some(from), none) => "{short_text(from)} kg and over"
