@@ -1,11 +1,11 @@
 // Decides whether a survey is good enough to give a biomass, and gives it if so.
+import ./census { Census, is_under_half }
 import ./classes { Boundaries, SizeClass, Stock }
-import ./curve { Curve, millimeters }
 import ./figure { Figure }
 import ./measure { Percent }
 import ./population { Margins, Population }
 import ./rig { Rig }
-import ./survey { Fish, Survey }
+import ./survey { Fish }
 
 // One fish has no spread, and so no interval.
 pub type MinFish = Int where it >= 2
@@ -51,78 +51,50 @@ pub type Estimate {
   // The pen that's weighed, here or in a forecast, holds no fish that's too small to be a salmon.
   claim every member in @pen.members { not is_under_half(@pen.curve, member.length_m) }
 
-spec fn is_under_half(curve: Curve, length_m: F64) -> Bool {
-  2.0 * (length_m * 1000.0).round() < (curve.shortest_m * 1000.0).round()
-}
-
-spec fn is_hand_weighed(curve: Curve, length_m: F64) -> Bool {
-  (curve.shortest_m * 1000.0).round()
-    <= (length_m * 1000.0).round()
-    <= (curve.longest_m * 1000.0).round()
-}
-
-pub fn count_outside(survey: Survey, curve: Curve) -> Int {
-  claim result == survey.fish.count(fish => not is_hand_weighed(curve, fish.length_m))
-
-  survey.fish.count(fish => not curve.covers(fish.length_m))
-}
-
-pub fn count_too_small(survey: Survey, curve: Curve) -> Size {
-  survey.fish.count(fish => curve.is_too_small(fish.length_m))
-}
-
-// Longest first, and by name if their lengths are the same to the millimeter.
-pub fn giants(survey: Survey, curve: Curve) -> List<Fish> {
-  survey.fish
-    .filter(fish => curve.is_giant(fish.length_m))
-    .sorted_by(fish => (-millimeters(fish.length_m), fish.track[..], fish.recording[..]))
-}
-
 pub fn Estimate.new(
   rig: Rig,
-  survey: Survey,
-  curve: Curve,
+  census: Census,
   stock: Stock,
   boundaries: Boundaries,
   standards: Standards,
 ) -> Estimate {
-  spec salmon = survey.fish.filter(fish => not is_under_half(curve, fish.length_m))
-  spec has_enough = salmon.size >= standards.min_fish
+  spec has_enough = census.salmon.size >= standards.min_fish
   spec is_covered =
-    100 * count_outside(survey, curve) <= standards.max_outside_percent * survey.fish.size
+    100 * census.outside <= standards.max_outside_percent * (census.salmon.size + census.too_small)
   claim if succeeds { has_enough and is_covered and result.stock == stock }
-  claim if succeeds { identical(result.pen, Population(rig, salmon, curve)) }
+  claim if succeeds {
+    identical(result.pen, Population(rig, census.salmon, census.curve))
+  }
+
   claim (fails Withheld.too_few_fish(_)) == not has_enough
   claim (fails Withheld.too_many_outside) == (has_enough and not is_covered)
   claim if has_enough and is_covered {
-    percent = Population(rig, salmon, curve).extrapolated_percent()
+    percent = Population(rig, census.salmon, census.curve).extrapolated_percent()
     limit = F64(standards.max_extrapolated_percent)
     (if succeeds { percent <= limit })
       and (fails Withheld.too_much_extrapolated(_)) == (percent > limit)
   }
 
   claim if succeeds {
-    Population(rig, salmon, curve).giant_percent() <= F64(standards.max_giants_percent)
+    Population(rig, census.salmon, census.curve).giant_percent()
+      <= F64(standards.max_giants_percent)
   }
 
   // The giants are blamed just when they're over their limit, and the other three are met.
   claim if has_enough and is_covered {
-    pen = Population(rig, salmon, curve)
+    pen = Population(rig, census.salmon, census.curve)
     (fails Withheld.too_much_from_giants(_, _))
       == (pen.extrapolated_percent() <= F64(standards.max_extrapolated_percent)
         and pen.giant_percent() > F64(standards.max_giants_percent))
   }
 
-  counted = survey.fish.filter(fish => not curve.is_too_small(fish.length_m))
-  if counted.size < standards.min_fish {
-    fail Withheld.too_few_fish(survey.fish.size - counted.size)
-  }
+  if census.salmon.size < standards.min_fish { fail Withheld.too_few_fish(census.too_small) }
 
   // This is the only limit that the fish which are too small count towards.
-  allowed_outside = survey.fish.size * standards.max_outside_percent / 100
-  if count_outside(survey, curve) > allowed_outside { fail Withheld.too_many_outside }
+  allowed_outside = (census.salmon.size + census.too_small) * standards.max_outside_percent / 100
+  if census.outside > allowed_outside { fail Withheld.too_many_outside }
 
-  pen = Population(rig, counted, curve)
+  pen = Population(rig, census.salmon, census.curve)
   extrapolated = pen.extrapolated_percent()
   if extrapolated.is_nan() { fail Withheld.out_of_scale }
   if extrapolated > F64(standards.max_extrapolated_percent) {
@@ -132,7 +104,7 @@ pub fn Estimate.new(
   from_giants = pen.giant_percent()
   if from_giants.is_nan() { fail Withheld.out_of_scale }
   if from_giants > F64(standards.max_giants_percent) {
-    fail Withheld.too_much_from_giants(from_giants, giants(survey, curve))
+    fail Withheld.too_much_from_giants(from_giants, census.giants())
   }
 
   margins = pen.margins()

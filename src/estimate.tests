@@ -1,7 +1,9 @@
 import vectors { vec3 }
+import ./curve { Curve }
 import ./fixtures { cube_law, plain_rig, side_on, sighting_of }
 import ./measure { Tolerances }
 import ./sightings { Sighting }
+import ./survey { Survey }
 
 fn shoal(count: Size, length_m: F64) -> List<Sighting> {
   List.filled_by(count, n => side_on(length_m, "{length_m} {n}"))
@@ -13,7 +15,7 @@ fn estimate_of(
   stock: Stock = 50_000,
 ) -> Estimate {
   survey = Survey(plain_rig, seen, Tolerances {})
-  Estimate(plain_rig, survey, cube_law, stock, Boundaries { kg: [2, 3] }, standards)
+  Estimate(plain_rig, Census(survey, cube_law), stock, Boundaries { kg: [2, 3] }, standards)
 }
 
 test "a pen of identical fish weighs their number times one's weight" {
@@ -77,7 +79,13 @@ test "weights that overflow are withheld, and don't slip under the limit" {
   survey = Survey(plain_rig, shoal(95, 0.6) + shoal(5, 0.9), Tolerances {})
   curve = Curve { ..cube_law, center_log_kg: each(-800.0, 50.0, 800.0) }
   standards = Standards { max_extrapolated_percent: 100 }
-  expect Estimate(plain_rig, survey, curve, 1, Boundaries { kg: [] }, standards) fails :out_of_scale
+  expect Estimate(
+    plain_rig,
+    Census(survey, curve),
+    1,
+    Boundaries { kg: [] },
+    standards,
+  ) fails :out_of_scale
 }
 
 test "a biomass that's too large to hold is withheld" {
@@ -184,11 +192,4 @@ test "however they swim, fish that are too small leave an estimate as it was" (
 test "fish that are too small still count as outside the range, among all that were measured" {
   expect estimate_of(shoal(108, 0.6) + shoal(12, 0.2)) succeeds
   expect estimate_of(shoal(107, 0.6) + shoal(12, 0.2)) fails :too_many_outside
-}
-
-test "a fish is too small by whole millimeters, its own and the shortest hand-weighed one's" {
-  (shortest_m, too_small_m, salmon_m) =
-    each((0.55, 0.2744, 0.2746), (0.5504, 0.2744, 0.2746), (0.5506, 0.2754, 0.2756))
-  curve = Curve { ..cube_law, shortest_m }
-  expect curve.is_too_small(too_small_m) and not curve.is_too_small(salmon_m)
 }

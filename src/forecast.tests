@@ -1,6 +1,7 @@
 import ./fixtures {
   cube_law, day, forecast_of, four_weeks, plain_rig, seasons, side_on, steady, three_and_four,
 }
+import ./census { Census }
 import ./curve { Curve }
 import ./estimate { Estimate, Standards }
 import ./measure { Tolerances }
@@ -37,7 +38,7 @@ test "the calendar's last days can be forecast" {
 
 fn good(date: Str, length_m: F64, curve: Curve = cube_law) -> GoodSurvey {
   seen = Survey(plain_rig, [side_on(length_m, "a"), side_on(length_m, "b")], Tolerances {})
-  found = Estimate(plain_rig, seen, curve, 1, three_and_four, Standards { min_fish: 2 })
+  found = Estimate(plain_rig, Census(seen, curve), 1, three_and_four, Standards { min_fish: 2 })
   GoodSurvey { date: day(date), found }
 }
 

@@ -1,5 +1,6 @@
 // A pen's surveys by date, and which of them a forecast may use.
 import time { Date, days_between }
+import ./census { Census }
 import ./classes { Boundaries, Stock }
 import ./curve { Curve }
 import ./estimate { Estimate, Standards, Withheld }
@@ -14,8 +15,7 @@ pub type Recordings = Map<Date, Map<Text, Survey>>
 // A withheld survey keeps no weight, so none can be shown or used.
 pub type Outcome = good(Estimate) | withheld(Withheld)
 
-// `fish_count` leaves out the fish that are too small to be salmon.
-pub data DatedSurvey { date: Date, fish_count: Size, outcome: Outcome }
+pub data DatedSurvey { date: Date, salmon_count: Size, outcome: Outcome }
 pub data GoodSurvey { date: Date, found: Estimate }
 
 // The surveys are oldest first.
@@ -34,15 +34,12 @@ pub fn History.new(
 ) -> History {
   var surveys = List<DatedSurvey>()
   for date, parts in recordings {
-    pooled = survey.pool(parts)
-    outcome = Outcome.good(
-      Estimate(rig, pooled, curve, stock, boundaries, standards)
-    ) catch reason {
+    pooled = Census(survey.pool(parts), curve)
+    outcome = Outcome.good(Estimate(rig, pooled, stock, boundaries, standards)) catch reason {
       Outcome.withheld(reason)
     }
 
-    fish_count = pooled.fish.size - estimate.count_too_small(pooled, curve)
-    surveys.push(DatedSurvey { date, fish_count, outcome })
+    surveys.push(DatedSurvey { date, salmon_count: pooled.salmon.size, outcome })
   }
 
   History { surveys: surveys.sorted_by(one => one.date) }

@@ -9,7 +9,7 @@ test "one date's recordings are pooled before any limit is applied" {
     ("2027-02-01", 5, 0.7),
     ("2027-01-05", 5, 0.6),
   ])
-  expect history.surveys.map(one => "{one.date} {one.fish_count}")
+  expect history.surveys.map(one => "{one.date} {one.salmon_count}")
     == ["2027-01-04 5", "2027-01-05 5", "2027-02-01 10"]
   expect history.surveys[0].outcome is :withheld(:too_few_fish(0))
   expect history.used() is [only] and only.found.uncorrected_mean_kg.is_near(2.795, 1e-9)

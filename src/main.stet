@@ -4,6 +4,7 @@ import io
 import settings
 import system
 import time { Date }
+import ./census { Census }
 import ./classes { Boundaries, Stock }
 import ./curve
 import ./estimate { Estimate, MinFish, Standards }
@@ -88,7 +89,7 @@ claim before Survey.new(_, _, tolerances) {
   }
 }
 
-claim before Estimate.new(_, _, _, stock, _, standards) {
+claim before Estimate.new(_, _, stock, _, standards) {
   any cli.read<Options>(_, _, _, _, _) returned options {
     options.command is :estimate(_, pen) | :forecast(_, pen, _)
       and stock == pen.stock
@@ -161,11 +162,11 @@ fn run(options: Options) {
 
 // The summary is printed even if the estimate is withheld, since it shows the crew what to mend.
 fn print_estimate(cameras: Rig, measured: Survey, pen: PenOptions) {
-  fitted = load(pen.samples, curve.parse)
-  print(report.survey_summary(measured) + report.curve_summary(measured, fitted))
+  counted = Census(measured, load(pen.samples, curve.parse))
+  print(report.survey_summary(measured) + report.curve_summary(counted))
 
   standards = pen.standards()
-  found = Estimate(cameras, measured, fitted, pen.stock, pen.classes, standards) catch reason {
+  found = Estimate(cameras, counted, pen.stock, pen.classes, standards) catch reason {
     fail Failure.withheld(report.why_withheld(reason, standards))
   }
 

@@ -2,8 +2,9 @@
 import csv
 import printf
 import unicode
+import ./census { Census }
 import ./classes { Kilograms, SizeClass, Stock, short_text }
-import ./curve { Curve, millimeters }
+import ./curve { millimeters }
 import ./estimate { Estimate, MinFish, Standards, Withheld }
 import ./figure { Figure }
 import ./forecast { Forecast, Refusal }
@@ -51,20 +52,19 @@ pub fn survey_summary(survey: Survey) -> Text {
   text
 }
 
-pub fn curve_summary(survey: Survey, curve: Curve) -> Text {
+pub fn curve_summary(census: Census) -> Text {
+  curve = census.curve
   formula = "kg = {curve.mean_kg(1.0).to_fixed(3)} * meters^{curve.exponent.to_fixed(3)}"
   range = "{centimeters(curve.shortest_m)} to {centimeters(curve.longest_m)} cm"
-  outside = estimate.count_outside(survey, curve)
   var text = line("Hand-weighed", "{curve.sample_count.with_commas()} fish, {range}")
-    + line("", "measured fish outside that range: {outside.with_commas()}")
-  giants = estimate.giants(survey, curve).size
+    + line("", "measured fish outside that range: {census.outside.with_commas()}")
+  giants = census.giants().size
   if giants > 0 {
     text += line("", "giants among them: {giants.with_commas()}")
   }
 
-  too_small = estimate.count_too_small(survey, curve)
-  if too_small > 0 {
-    text += line("", "too small to be salmon, and left out: {too_small.with_commas()}")
+  if census.too_small > 0 {
+    text += line("", "too small to be salmon, and left out: {census.too_small.with_commas()}")
   }
 
   text + line("Weight curve", "{formula}, with {percent(curve.scatter)} scatter")
@@ -81,7 +81,7 @@ pub fn survey_list(history: History) -> Text {
     }
 
     label = if at == 0 { "Surveys" } else { "" }
-    text += line(label, "{one.date}: {one.fish_count.with_commas()} fish, {verdict}")
+    text += line(label, "{one.date}: {one.salmon_count.with_commas()} fish, {verdict}")
   }
 
   text

@@ -39,7 +39,7 @@ test "pooled giants are named with their recordings, which settle a tie" {
   giant = sighting_of(vec3(0.75, 0.0, 1.45), vec3(-0.55, 0.0, 1.45), "7")
   part = Survey(plain_rig, [giant], Tolerances {})
   pooled = survey.pool(Map.of_pairs([("pm.csv", part), ("am.csv", part)]))
-  expect giant_tracks(estimate.giants(pooled, cube_law))
+  expect giant_tracks(Census(pooled, cube_law).giants())
     == "7 (130.0 cm) in am.csv, 7 (130.0 cm) in pm.csv"
 }
 
