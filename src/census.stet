@@ -40,5 +40,5 @@ pub fn Census.new(survey: Survey, curve: Curve) -> Census {
 pub fn Census.giants(self) -> List<Fish> {
   @salmon
     .filter(fish => @curve.is_giant(fish.length_m))
-    .sorted_by(fish => (-millimeters(fish.length_m), fish.track[..], fish.recording[..]))
+    .sorted_by(fish => (-millimeters(fish.length_m), fish.tiebreak()))
 }

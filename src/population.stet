@@ -28,7 +28,7 @@ pub fn Population.new(rig: Rig, fish: [Fish], curve: Curve) -> Population {
   require fish.size >= 2
 
   // so that the rows' order can't matter
-  by_length = fish.sorted_by(one => (one.length_m, one.track[..], one.recording[..]))
+  by_length = fish.sorted_by(one => (one.length_m, one.tiebreak()))
   visibility = Visibility(rig, by_length)
   total = math.sum_of(by_length, one => visibility.weighting(one.length_m))
   members = by_length.map(one => Member {

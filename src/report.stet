@@ -210,7 +210,7 @@ fn giant_tracks(giants: [Fish]) -> Text {
 }
 
 fn giant_track(fish: Fish) -> Text {
-  place = if fish.recording.is_empty() { "" } else { " in {fish.recording}" }
+  place = if fish.recording is some(name) { " in {name}" } else { "" }
   "{fish.track} ({centimeters(fish.length_m)} cm){place}"
 }
 

@@ -13,8 +13,11 @@ pub data Fish {
   travel_m: F64,    // from its first used frame to its last
   is_bend_checked: Bool,
   depth_noise_m: F64 = 0.0,  // the root mean square of its poses' own
-  recording: Text = "",      // It's only named once its survey is pooled.
+  recording: Text? = none,   // which of a pooled survey's recordings it's from
 }
+
+// Settles a tie in the order of a survey's fish: by track, and then by recording if it's pooled.
+pub fn Fish.tiebreak(self) -> (Str, Str) { (@track, @recording else "") }
 
 // `rejections` has the reason for each sighting that wasn't used.
 pub type Survey { pub readonly fish: List<Fish>, pub readonly rejections: List<Rejection> }
@@ -46,8 +49,8 @@ spec fn Fish.is_measured_from(self, poses: [Pose]) -> Bool {
 }
 
 pub fn Survey.new(rig: Rig, sightings: [Sighting], tolerances: Tolerances) -> Survey {
-  // The fish all have the same recording, so no track gives two.
-  claim every fish in result.fish { fish.recording == "" }
+  // It's of one recording, so no track gives two fish.
+  claim every fish in result.fish { fish.recording is none }
 
   // Every sighting is either used or rejected.
   claim result.fish.sum(fish => fish.frames) + result.rejections.size == sightings.size
@@ -75,7 +78,7 @@ pub fn Survey.new(rig: Rig, sightings: [Sighting], tolerances: Tolerances) -> Su
   proof sum_by_groups(sightings, sighting => sighting.track, tracks, _ => 1)
   var fish = List<Fish>(), rejections = List<Rejection>()
   for name, track in tracks {
-    invariant every one in fish { not _rest.has(one.track) and one.recording == "" }
+    invariant every one in fish { not _rest.has(one.track) and one.recording is none }
     invariant every one in fish {
       one.is_measured_from(
         trusted(rig, sightings.filter(seen => seen.track == one.track), tolerances)
@@ -108,14 +111,14 @@ pub fn Survey.new(rig: Rig, sightings: [Sighting], tolerances: Tolerances) -> Su
 
 // Joins the surveys of several recordings, which are given by name.
 pub fn pool(recordings: Map<Text, Survey>) -> Survey {
-  require every _, part in recordings { part.fish.all(fish => fish.recording == "") }
+  require every _, part in recordings { part.fish.all(fish => fish.recording is none) }
 
   // No fish is lost, even if another recording has a track of the same name.
   claim result.fish.size == recordings.values().sum(part => part.fish.size)
 
   var fish = List<Fish>(), rejections = List<Rejection>()
   for recording, part in recordings {
-    invariant every one in fish { not _rest.has(one.recording) }
+    invariant every one in fish { one.recording is some(name) and not _rest.has(name) }
 
     fish.append(part.fish.map(one => Fish { ..one, recording }))
     rejections.extend(part.rejections)
@@ -184,7 +187,7 @@ proof fn typical_is_long_enough(length_m: F64, shortfall: Percent) {
 
 fn combine(track: Str, poses: [Pose]) -> Fish {
   require not poses.is_empty()
-  claim result.track == track and result.recording == "" and result.is_measured_from(poses)
+  claim result.track == track and result.recording is none and result.is_measured_from(poses)
 
   middle = poses[poses.size / 2]
   Fish {

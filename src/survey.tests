@@ -132,7 +132,7 @@ test "a fish counts as checked for a bend just if arching it would have got a fr
 
 test "a track name that's in two recordings is two fish" {
   pooled = pool(Map.of_pairs([("am", one_track([0.5, 0.5, 0.4])), ("pm", one_track([0.7, 0.6]))]))
-  expect pooled.fish.map(fish => "{fish.recording} {fish.track} {fish.length_m.to_fixed(3)}")
-    == ["am a 0.500", "pm a 0.700"]
+  expect pooled.fish.map(fish => (fish.recording, "{fish.track} {fish.length_m.to_fixed(3)}"))
+    == [(some("am"), "a 0.500"), (some("pm"), "a 0.700")]
   expect pooled.rejections == [:bent, :bent]
 }
