@@ -6,6 +6,7 @@ import system
 import time { Date }
 import ./census { Census }
 import ./classes { Boundaries, Stock }
+import ./copies { Copied, Originals }
 import ./curve
 import ./estimate { Estimate, MinFish, Standards }
 import ./forecast { Forecast }
@@ -15,7 +16,7 @@ import ./measure { Degrees, Percent, Tolerances }
 import ./report
 import ./rig { Positive, Rig }
 import ./sea { Sea }
-import ./sightings { Digest, Sighting }
+import ./sightings { Sighting }
 import ./survey { Survey }
 import ./target { Target }
 
@@ -200,24 +201,21 @@ fn read_listing() -> (Listing, List<Path?>) {
 // Only one recording's sightings are in memory at a time.
 fn Options.load_recordings(self, cameras: Rig, file: cli.File) -> Recordings {
   (listed, paths) = read_listing()
-  var recordings = Recordings(), names_by_digest = Map<Digest, Text>()
+  var recordings = Recordings(), originals = Originals()
   for at, entry in listed.entries {
     place = "{file.text()}: line {entry.line}"
     path = paths[at] else fail Failure.bad_input("{place}: that isn't a file's name")
     text = io.read_text(path) catch e { fail Failure.bad_input("{place}: {e.unquoted()}") }
-    seen = sightings.parse_recording(text) catch e {
-      fail Failure.bad_input("{place}: {entry.name}: {e}")
+    seen = originals.admit(entry.name, text) catch e {
+      fail Failure.bad_input(match e {
+        Copied(copied) =>
+          "{place}: {entry.name} has the same sightings as an earlier row's {copied.original}, "
+            + "so its fish would count twice"
+        else => "{place}: {entry.name}: {e}"
+      })
     }
 
-    if not seen.sightings.is_empty()
-        and names_by_digest.put(seen.digest, entry.name) is some(earlier) {
-      fail Failure.bad_input(
-        "{place}: {entry.name} has the same sightings as an earlier row's {earlier}, "
-          + "so its fish would count twice"
-      )
-    }
-
-    recordings.get_or_insert(entry.date, Map()).put(entry.name, @survey(cameras, seen.sightings))
+    recordings.get_or_insert(entry.date, Map()).put(entry.name, @survey(cameras, seen))
   }
 
   if listed.fault is some(fault) { fail Failure.bad_input("{file.text()}: {fault}") }

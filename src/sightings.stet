@@ -1,16 +1,11 @@
 // Reads the tracker's CSV file, which has a row for each fish in each frame.
 import csv
-import sha256
 import vectors { vec2 }
 import ./rig { Finite, PixelPair }
 import ./sheet
 
 // A point is none unless both cameras saw it. `mid` is on the spine, about halfway along.
 pub data Sighting { track: Text, frame: Int, nose: PixelPair?, tail: PixelPair?, mid: PixelPair? }
-
-// Two recordings have the same digest just if they have the same tracks, frames and marks.
-pub data Recording { sightings: List<Sighting>, digest: Digest }
-pub type Digest = [u8; 32]
 
 // One fish can't be in two places in a frame. Most likely two recordings were joined, and their
 // track names would merge different fish.
@@ -22,9 +17,9 @@ pub RepeatedFrame is Shown {
   }
 }
 
-type TrackName = Text where not it.is_empty(), "can't be blank"
+pub type TrackName = Text where not it.is_empty(), "can't be blank"
 
-data Row {
+pub data Row {
   track: TrackName,
   frame: Int,
   left_nose_x: Finite?,
@@ -60,10 +55,8 @@ fn Row.sighting(self) -> Sighting {
   }
 }
 
-// This goes by the cells and not the sighting, which drops a point that only one camera saw.
-fn Row.digest(self) -> Digest {
-  var hash = sha256.Sha256()
-  for mark in [
+pub fn Row.marks(self) -> [Finite?; 12] {
+  [
     @left_nose_x,
     @left_nose_y,
     @right_nose_x,
@@ -76,31 +69,15 @@ fn Row.digest(self) -> Digest {
     @left_mid_y,
     @right_mid_x,
     @right_mid_y,
-  ] {
-    // No mark is infinite, and adding 0 turns -0 into 0.
-    hash.add(((mark else F64.infinity()) + 0.0).bits().le_bytes())
-  }
-
-  hash.add(u64.wrap(@frame).le_bytes())
-  hash.digest_with(@track)
+  ]
 }
 
 pub fn parse(text: Str) -> List<Sighting> {
   parse_with(text, _ => {})
 }
 
-// The rows' digests are joined by XOR, so that their order can't matter. None can cancel another,
-// since no two rows have the same track and frame.
-pub fn parse_recording(text: Str) -> Recording {
-  var digest: Digest = [0; 32]
-  sightings = parse_with(text, row => {
-    for at, byte in row.digest() { digest[at] ^= byte }
-  })
-
-  Recording { sightings, digest }
-}
-
-fn parse_with(text: Str, on_row: fn(Row)) -> List<Sighting> {
+// `on_row` sees each row as it was written, with any mark that only one camera saw.
+pub fn parse_with(text: Str, on_row: fn(Row)) -> List<Sighting> {
   var sightings = List<Sighting>(), lines = Map<(Text, Int), Int>()
   sheet.for_each_row<Row>(text, :empty_rows_and_spaces, mid_columns, (line, row) => {
     on_row(row)

@@ -1,7 +1,7 @@
-const header = "track,frame,left_nose_x,left_nose_y,left_tail_x,left_tail_y,"
+pub const header = "track,frame,left_nose_x,left_nose_y,left_tail_x,left_tail_y,"
   + "right_nose_x,right_nose_y,right_tail_x,right_tail_y"
 
-const header_with_mid = header + ",left_mid_x,left_mid_y,right_mid_x,right_mid_y"
+pub const header_with_mid = header + ",left_mid_x,left_mid_y,right_mid_x,right_mid_y"
 
 test "columns are found by name, and spaces and blank rows are ignored" {
   expect parse("{header},score\r\n a , 7, 1,2,3,4,5,6,7,8.5,0.9\r\n,,,,,,,,,,\r\n") == [
@@ -41,9 +41,4 @@ test "a track can't be in one frame twice" {
 test "a file with no rows still needs its header" {
   expect parse(header) == []
   expect parse(each("", "length_cm,weight_kg\n")) fails csv.RecordError { .. }
-}
-
-test "mid-body columns that are left out hold the same marks as empty ones" {
-  expect parse_recording("{header}\na,1,1,2,3,4,5,6,7,8").digest
-    == parse_recording("{header_with_mid}\na,1,1,2,3,4,5,6,7,8,,,,").digest
 }
