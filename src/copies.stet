@@ -9,6 +9,13 @@ type Digest = [u8; 32]
 
 pub data Copied { original: Text }
 
+// This follows the copy's own name.
+pub Copied is Shown {
+  fn text(self) -> Text {
+    "has the same sightings as an earlier row's {@original}, so its fish would count twice"
+  }
+}
+
 // The names of the recordings that have been read so far.
 pub type Originals { names: Map<Digest, Text> }
 

@@ -6,7 +6,7 @@ import ./classes { Boundaries, Stock }
 import ./curve { Sample }
 import ./estimate { Standards }
 import ./forecast { Forecast }
-import ./history { History }
+import ./history { History, SurveysByDate }
 import ./measure { Tolerances }
 import ./rig { Camera, Pixel, PixelPair, Rig, Vector }
 import ./sea { Sea }
@@ -123,13 +123,13 @@ pub fn day(text: Str) -> Date { Date.parse(text) else panic("it's a date") }
 
 // Each row is a recording: its date, how many fish it has, and their length. A survey needs ten.
 pub fn history_of(rows: [(Str, Size, F64)]) -> History {
-  var recordings = Map<Date, Map<Text, Survey>>()
+  var measured = SurveysByDate()
   for at, (date, count, length_m) in rows {
     seen = List.filled_by(count, n => side_on(length_m, "{n}"))
-    recordings.get_or_insert(day(date), Map()).put("{at}", Survey(plain_rig, seen, Tolerances {}))
+    measured.get_or_insert(day(date), Map()).put("{at}", Survey(plain_rig, seen, Tolerances {}))
   }
 
-  History(plain_rig, recordings, cube_law, 1000, Boundaries { kg: [] }, Standards { min_fish: 10 })
+  History(plain_rig, measured, cube_law, 1000, Boundaries { kg: [] }, Standards { min_fish: 10 })
 }
 
 pub const three_and_four = Boundaries { kg: [3, 4] }

@@ -9,8 +9,8 @@ import ./survey { Survey }
 
 const most_days_back = 90
 
-// Each date's recordings, by name.
-pub type Recordings = Map<Date, Map<Text, Survey>>
+// The survey of each recording, by its date and then its name.
+pub type SurveysByDate = Map<Date, Map<Text, Survey>>
 
 // A withheld survey keeps no weight, so none can be shown or used.
 pub type Outcome = good(Estimate) | withheld(Withheld)
@@ -26,14 +26,14 @@ pub data History { surveys: List<DatedSurvey> }
 
 pub fn History.new(
   rig: Rig,
-  recordings: Recordings,
+  measured: SurveysByDate,
   curve: Curve,
   stock: Stock,
   boundaries: Boundaries,
   standards: Standards,
 ) -> History {
   var surveys = List<DatedSurvey>()
-  for date, parts in recordings {
+  for date, parts in measured {
     pooled = Census(survey.pool(parts), curve)
     outcome = Outcome.good(Estimate(rig, pooled, stock, boundaries, standards)) catch reason {
       Outcome.withheld(reason)

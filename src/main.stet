@@ -1,4 +1,4 @@
-// The penweight command. This is the only module that reads files or prints.
+// The penweight command. Only this module prints, and only it and recordings.stet read files.
 import cli
 import io
 import settings
@@ -6,13 +6,13 @@ import system
 import time { Date }
 import ./census { Census }
 import ./classes { Boundaries, Stock }
-import ./copies { Copied, Originals }
 import ./curve
 import ./estimate { Estimate, MinFish, Standards }
+import ./failure { Failure }
 import ./forecast { Forecast }
-import ./history { History, Recordings }
-import ./listing { Listing }
+import ./history { History, SurveysByDate }
 import ./measure { Degrees, Percent, Tolerances }
+import ./recordings { Recordings }
 import ./report
 import ./rig { Positive, Rig }
 import ./sea { Sea }
@@ -116,9 +116,6 @@ claim before Target.arrival(wanted, found) {
   }
 }
 
-// The ways that a run can fail. Each one holds the message for the user.
-type Failure = withheld(Text) | no_forecast(Text) | bad_input(Text) | lost_output(Text)
-
 fn load<T: Owned, E: Shown>(file: cli.File, parse: fn(Str) -> T fails E) -> T {
   text = io.read_text(file.path()) catch e { fail Failure.bad_input(e.unquoted()) }
   parse(text) catch e { fail Failure.bad_input("{file.text()}: {e}") }
@@ -156,8 +153,10 @@ fn run(options: Options) {
     :estimate(file, pen) =>
       print_estimate(cameras, options.survey(cameras, load(file, sightings.parse)), pen)
     :lengths(file) => print_lengths(options.survey(cameras, load(file, sightings.parse)))
-    :forecast(file, pen, harvest) =>
-      print_forecast(cameras, options.load_recordings(cameras, file), pen, harvest)
+    :forecast(_, pen, harvest) => {
+      measured = listed_recordings().measure_each(seen => options.survey(cameras, seen))
+      print_forecast(cameras, measured, pen, harvest)
+    }
   }
 }
 
@@ -179,58 +178,24 @@ fn print_lengths(measured: Survey) {
   io.print_error(report.survey_summary(measured).trim_end())
 }
 
-// Returns the list of surveys, and the path of each entry's recording. The list is read as a
-// config, so that the limits in package.stet allow the files that it names, and no others.
-fn read_listing() -> (Listing, List<Path?>) {
+fn listed_recordings() -> Recordings {
   settings.load(() => {
     // This closure can't capture anything, so it reads the command line again.
     options = cli.given<Options>() catch e { fail Failure.bad_input("{e}") }
-    :forecast(file, _, _) = options.command else fail Failure.bad_input("the command has changed")
-    bytes = settings.read_file(file.path()) catch e { fail Failure.bad_input(e.unquoted()) }
-    text = bytes.utf8() else fail Failure.bad_input("{file.text()}: it isn't UTF-8 text")
-    listed = listing.parse(text)
-    folder = file.setting().parent_folder().path_text()
-    paths = listed.entries.map(entry => {
-      Path.read(if entry.name.starts_with("/") { entry.name } else { "{folder}/{entry.name}" })
-    })
-
-    (listed, paths)
+    :forecast(list, _, _) = options.command else fail Failure.bad_input("the command has changed")
+    recordings.locate(list)
   })
 }
 
-// Only one recording's sightings are in memory at a time.
-fn Options.load_recordings(self, cameras: Rig, file: cli.File) -> Recordings {
-  (listed, paths) = read_listing()
-  var recordings = Recordings(), originals = Originals()
-  for at, entry in listed.entries {
-    place = "{file.text()}: line {entry.line}"
-    path = paths[at] else fail Failure.bad_input("{place}: that isn't a file's name")
-    text = io.read_text(path) catch e { fail Failure.bad_input("{place}: {e.unquoted()}") }
-    seen = originals.admit(entry.name, text) catch e {
-      fail Failure.bad_input(match e {
-        Copied(copied) =>
-          "{place}: {entry.name} has the same sightings as an earlier row's {copied.original}, "
-            + "so its fish would count twice"
-        else => "{place}: {entry.name}: {e}"
-      })
-    }
-
-    recordings.get_or_insert(entry.date, Map()).put(entry.name, @survey(cameras, seen))
-  }
-
-  if listed.fault is some(fault) { fail Failure.bad_input("{file.text()}: {fault}") }
-  recordings
-}
-
 // The surveys are listed even if there's no forecast, but nothing is printed for bad input.
-fn print_forecast(cameras: Rig, recordings: Recordings, pen: PenOptions, harvest: Harvest) {
+fn print_forecast(cameras: Rig, measured: SurveysByDate, pen: PenOptions, harvest: Harvest) {
   fitted = load(pen.samples, curve.parse)
-  if recordings.keys().max() is some(latest) and harvest.on < latest {
+  if measured.keys().max() is some(latest) and harvest.on < latest {
     fail Failure.bad_input("--on is before the latest survey, which is on {latest}")
   }
 
   standards = pen.standards()
-  past = History(cameras, recordings, fitted, pen.stock, pen.classes, standards)
+  past = History(cameras, measured, fitted, pen.stock, pen.classes, standards)
   print(report.survey_list(past))
   for one in past.surveys {
     if one.outcome is :withheld(reason) {
