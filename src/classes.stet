@@ -89,6 +89,8 @@ fn apportion(stock: Stock, shares: [F64]) -> List<Int> {
   claim result.sum() == stock
   claim every count in result { 0 <= count <= stock }
 
+  // The split takes whole numbers. Billionths keep a share to far less than one fish of any real
+  // pen, and drop the floats' own error, so that equal shares tie and none is a hair below 0.
   billionths = shares.map(share => (share * 1e9).round().to_int() else panic("a share is finite"))
   counts = WholeFish.units(stock).split_by_weights(billionths) else panic("the shares add up to 1")
   counts.map(count => count.units)

@@ -199,7 +199,7 @@ fn print_forecast(cameras: Rig, measured: SurveysByDate, pen: PenOptions, harves
   print(report.survey_list(past))
   for one in past.surveys {
     if one.outcome is :withheld(reason) {
-      warn("{one.date} is withheld: {report.why_withheld(reason, standards)}")
+      print_to_stderr("{one.date} is withheld: {report.why_withheld(reason, standards)}")
     }
   }
 
@@ -227,7 +227,7 @@ fn main() -> u8 {
   0
 }
 
-fn warn(message: Str) { Log.line("penweight: {system.unquoted_line(message)}") }
+fn print_to_stderr(message: Str) { Log.line("penweight: {system.unquoted_line(message)}") }
 
 fn report_error(exit_code: u8, message: Str) -> u8 {
   io.report(exit_code, "penweight: {system.unquoted_line(message)}")

@@ -59,7 +59,8 @@ fn Visibility.still_chance(self, length_m: F64) -> F64 {
 }
 
 // The rate at which fish are first caught whole, for each meter that they swim. A fish goes up to a
-// step further before the next frame is taken, and has to fit then too.
+// step further before the next frame is taken, and has to fit then too. Any part of a step is as
+// likely as another, so this averages over five equal parts, each taken at its middle.
 fn Visibility.arrivals_per_m(self, length_m: F64) -> F64 {
   math.sum_of([0.1, 0.3, 0.5, 0.7, 0.9], part => @opening(length_m + part * @step_m)) / 5.0
 }
