@@ -81,7 +81,12 @@ pub fn Forecast.new(
   pen = latest.found.pen.grown_by(F64(mean.best.units) / F64(latest.found.mean.best.units))
 
   var warnings = Set<Warning>()
-  for one in used { warnings.add_all(one.found.pen.warnings) }
+  for one in used {
+    invariant not warnings.has(:off_line)
+
+    warnings.add_all(one.found.pen.warnings)
+  }
+
   if not latest.found.mean.covers(trend.on(latest.date).mean_kg) { warnings.add(:off_line) }
   Forecast {
     date,
