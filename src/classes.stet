@@ -37,6 +37,9 @@ pub data Interval { fewest: Int, most: Int }
 pub data SizeClass { from: Kilograms?, below: Kilograms?, count: Int, interval: Interval? = none }
 
 pub fn divide(pen: Population, boundaries: Boundaries, stock: Stock) -> List<SizeClass> {
+  claim result.sum(class => class.count) == stock
+  claim every class in result { 0 <= class.count <= stock }
+
   by_shares(class_shares(pen, pen.curve, boundaries), boundaries, stock)
 }
 
@@ -71,9 +74,6 @@ pub fn divide_with_intervals(
 }
 
 fn by_shares(shares: [F64], boundaries: Boundaries, stock: Stock) -> List<SizeClass> {
-  claim result.sum(class => class.count) == stock
-  claim every class in result { 0 <= class.count <= stock }
-
   var classes = List<SizeClass>()
   for at, count in apportion(stock, shares) {
     classes.push(SizeClass { from: boundaries.kg.get(at - 1), below: boundaries.kg.get(at), count })
