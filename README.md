@@ -86,13 +86,13 @@ These rules are proved for any run that finishes:
 - A fish counts as checked for a bend exactly when one of its used sightings has a mid-body point.
 - No curve is fitted to a fish whose condition factor is outside 0.5 to 2.5, and the hand-weighed range runs from the shortest fish in the fit to the longest. That every plausible fish is in the fit is only tested.
 - An estimate's pen is made from all the measured fish that aren't too small, and no others. That the figures all come from that pen is only tested.
-- No survey gives a biomass, or is used in a forecast, if it breaks one of the four limits, and the reason given is the first that's broken. Finding the giants, working out the two shares of the biomass, and giving a biomass within the limits are only tested.
+- No survey gives a biomass, or is used in a forecast, if it breaks one of the [four limits](#when-the-weights-are-withheld), and the reason given is the first that's broken. Finding the giants, working out the two shares of the biomass, and giving a biomass within the limits are only tested.
 - The limits, the stock count, the forecast's date and the target are the ones in the options.
 - In an estimate or a forecast, the size classes add up exactly to the stock count, and none is negative. The biomass is exactly the mean times that count, and every figure lies inside its interval.
 - Pooling a date's recordings keeps their total number of fish, and no recording's track counts twice. Giving each date its own recordings, and refusing a copy, are only tested.
 - The surveys chosen for a forecast are exactly the good ones within 90 days of the latest good one. That the line is fitted to them all, and that a withheld survey shows no weight, are only tested.
 - There's no forecast from fewer than two surveys, or further ahead than they reach back, and neither reason is given falsely. Whether the line rises, and that surveys which pass get a forecast, are only tested.
-- A forecast holds the warning about the line exactly when the rule below calls for it. The other two warnings are only tested.
+- A forecast holds the warning about the line exactly when [its rule](#warnings) calls for it. The other two warnings are only tested.
 - A target's date is the first day, from the latest used survey on, on which the forecast's line reaches the target to the nearest gram. It's never further ahead than the surveys reach back, and "not reached" means that no day up to then reaches it.
 
 **Everything else is only tested, and that includes the measurements and the statistics:** the lengths, angles and bends, the weight curve, the correction, the mean, the growth line, the widths of the intervals, and how fish are shared among the classes. It also includes reading the files and options, passing the right data from each step to the next, and all printing.
@@ -148,7 +148,7 @@ Each track is one fish, and its length is the median of its used sightings. A si
 - The fish is turned over 30° from side-on (`--max-angle`).
 - It's bent, so that its middle bulges by over 8% of its length (`--max-bend`), or it's over 5% shorter than its track's median (`--max-shortfall`). With an even number of frames, that median is the longer of the middle two. So an overlong mark can win a two-frame track: a good frame of 60 cm and a bad one of 78 cm give 78 cm.
 
-Each fish is then compared with the hand-weighed ones, to the nearest millimeter. The summary counts any of these two kinds, and `lengths` still lists them:
+Each fish is then compared with the hand-weighed ones, to the nearest millimeter. The summary counts fish of these two kinds, and `lengths` still lists them:
 
 - **A giant** is over a quarter longer than the longest hand-weighed fish. Within the limit below, it counts like any other fish. A false fish that's too short to be a giant gets through.
 - **A fish is too small** to be a salmon if it's under half as long as the shortest hand-weighed one. The weights, classes, margins and warnings are as if it hadn't been filmed, and it doesn't count towards `--min-fish`, or in a forecast's list of surveys. **Larger cleaner fish count as salmon.**
